@@ -1,0 +1,90 @@
+// How guests get around: the step that each takes, and how far each still is from the church.
+import ./town { Bridge, Corner, Heading, Island, Spans, church }
+
+// A guest on a span stays on it however it's swung, which is all there is to riding.
+pub type Place = island(Island) | span(Bridge)
+
+pub fn Place.is_church(self) -> Bool { self == :island(church) }
+
+// The square of the distance to the church, in half blocks.
+fn Place.remoteness(self) -> Int {
+  (east, south) = match self {
+    :island(island) => (2 * (island.column - church.column), 2 * (island.row - church.row))
+    :span(span) => (2 * (span.column - church.column) + 1, 2 * (span.row - church.row) + 1)
+  }
+
+  east * east + south * south
+}
+
+// A step onto a span or off it, which can be taken when the bridge lies at this heading.
+data Step { to: Place, bridge: Bridge, heading: Heading }
+
+// The step by one corner of a bridge, unless it leads away from the church or out of town.
+fn step_by(from: Place, corner: Corner) -> Step? {
+  heading = corner.heading
+  step = match from {
+    :span(bridge) => Step { to: :island(bridge.island_at(corner)), bridge, heading }
+    :island(island) => {
+      bridge = try island.bridge_by(corner)
+      Step { to: :span(bridge), bridge, heading }
+    }
+  }
+
+  if step.to.remoteness() < from.remoteness() { step } else { none }
+}
+
+// The fewest swings that would get a guest to the church, if nobody interfered.
+pub fn swings_to_church(spans: Spans, from: Place) -> Int { swings_onward(spans, from, none) }
+
+// `boarded_at` is how the span underfoot will lie, if the route has just stepped onto it.
+fn swings_onward(spans: Spans, from: Place, boarded_at: Heading?) -> Int {
+  if from.is_church() { return 0 }
+
+  var fewest: Int? = none
+  for corner in Corner.all {
+    step = step_by(from, corner) else continue
+    heading = boarded_at else spans.heading(step.bridge)
+    boarding: Heading? = if step.to is :span(_) { step.heading } else { none }
+    swings = heading.swings_to(step.heading) + swings_onward(spans, step.to, boarding)
+    fewest = min(swings, fewest else swings)
+  }
+
+  fewest else panic("every place but the church has a neighbor that's nearer to it")
+}
+
+// Whether an end of the span rests on the island. This is worked out apart from the Corner table.
+spec fn rests_on(spans: Spans, bridge: Bridge, island: Island) -> Bool {
+  offset = (island.column - bridge.column, island.row - bridge.row)
+  match spans.heading(bridge) {
+    :falling => offset == (0, 0) or offset == (1, 1)
+    :rising => offset == (1, 0) or offset == (0, 1)
+    :upright | :flat => false
+  }
+}
+
+// Whether someone can get from one place to the other in a single step, with dry feet.
+pub spec fn is_dry_step(spans: Spans, from: Place, to: Place) -> Bool {
+  match (from, to) {
+    (:island(island), :span(bridge)) => rests_on(spans, bridge, island)
+    (:span(bridge), :island(island)) => rests_on(spans, bridge, island)
+    else => false
+  }
+}
+
+// Where a guest is after one step. At a fork they go the way that needs fewer swings, and with no
+// way nearer to the church they wait.
+pub fn walk(spans: Spans, from: Place) -> Place {
+  claim result == from or is_dry_step(spans, from, result)
+  claim result == from or result.remoteness() < from.remoteness()
+
+  var best = from
+  for corner in Corner.all {
+    step = step_by(from, corner) else continue
+    if spans.heading(step.bridge) != step.heading { continue }
+    if best == from or swings_to_church(spans, step.to) < swings_to_church(spans, best) {
+      best = step.to
+    }
+  }
+
+  best
+}

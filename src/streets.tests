@@ -1,0 +1,76 @@
+import ./fixtures { island, span, spans }
+
+test "a guest crosses a street in two steps" {
+  street = spans(:upright, `C2\`)
+  expect walk(street, island(2, 1)) == span("C2")
+  expect walk(street, span("C2")).is_church()
+}
+
+test "a guest waits at a channel, and at a street that misses their island" {
+  expect walk(spans(:upright, each("C2|", "C2-", "C2/")), island(2, 1)) == island(2, 1)
+}
+
+test "a rider stays aboard over the water, and steps off somewhere new" {
+  expect walk(spans(:upright, `B2\`), span("B2")) == island(2, 2)
+  expect walk(spans(:upright, "B2-"), span("B2")) == span("B2")
+  expect walk(spans(:upright, "B2/"), span("B2")) == island(2, 1)
+}
+
+test "a rider stays aboard if neither end is nearer to the church" {
+  expect walk(spans(:rising), span("C2")) == span("C2")
+}
+
+test "at a fork, a guest takes the way that needs fewer swings" {
+  expect walk(spans(:upright, `B2/ B3\ C2\`), island(1, 2)) == span("B2")
+  expect walk(spans(:upright, `B2/ B3\ C3/`), island(1, 2)) == span("B3")
+}
+
+test "from next door to the church, the only way is a ride" {
+  expect swings_to_church(spans(:rising), island(2, 2)) == 2
+  expect swings_to_church(spans(:flat), island(2, 2)) == 3
+}
+
+test "nobody leaves the church" (layout: Spans) { expect walk(layout, :island(church)).is_church() }
+
+test "a guest arrives unaided just when their route needs no swings" (layout: Spans, start: Place) {
+  var place = start
+  for _ in 0..20 { place = walk(layout, place) }
+  expect place.is_church() == (swings_to_church(layout, start) == 0)
+}
+
+// A slow model, which really swings the bridges, and tries every order of swings and steps.
+fn can_arrive(layout: Spans, from: Place, swings: Int) -> Bool {
+  if from.is_church() { return true }
+  for bridge in town.bridges {
+    for corner in Corner.all {
+      shore = Place.island(bridge.island_at(corner))
+      to = if from == shore {
+        :span(bridge)
+      } else if from == :span(bridge) {
+        shore
+      } else {
+        continue
+      }
+
+      if to.remoteness() >= from.remoteness() { continue }
+
+      for spin in town.Spin.all {
+        var swung = layout, left = swings
+        while swung.heading(bridge) != corner.heading {
+          swung.set(bridge, swung.heading(bridge).turned(spin))
+          left -= 1
+        }
+
+        if left >= 0 and can_arrive(swung, to, left) { return true }
+      }
+    }
+  }
+
+  false
+}
+
+test "a route's swings are enough, and no fewer will do" (layout: Spans, from: Place) {
+  swings = swings_to_church(layout, from)
+  expect can_arrive(layout, from, swings)
+  expect swings == 0 or not can_arrive(layout, from, swings - 1)
+}
