@@ -1,4 +1,5 @@
 // Short ways to write positions in tests.
+import ./channels { Berth }
 import ./streets { Place }
 import ./town { Bridge, Heading, Island, IslandColumn, IslandRow, Spans }
 
@@ -8,6 +9,8 @@ pub fn bridge(name: Str) -> Bridge {
 }
 
 pub fn span(name: Str) -> Place { :span(bridge(name)) }
+
+pub fn above(name: Str) -> Berth { :above(bridge(name)) }
 
 pub fn island(column: IslandColumn, row: IslandRow) -> Place { :island(Island { column, row }) }
 

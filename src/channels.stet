@@ -1,0 +1,114 @@
+// How barges get around: how far each sails, and how far each still is from the sea.
+import ./streets { Place }
+import ./town { Bridge, Column, Row, Spans, bridge_columns, bridge_rows }
+
+// A barge waits just upstream of a bridge. It never stops in one, so every bridge is free to swing.
+pub type Berth = above(Bridge) | at_sea
+
+fn berth_below(bridge: Bridge) -> Berth {
+  if Row.of(bridge.row + 1) is some(row) { :above(Bridge { ..bridge, row }) } else { :at_sea }
+}
+
+// The swings that it takes to let a barge through. An open span with a rider has to be swung
+// ashore, and then opened again.
+fn swings_to_clear(spans: Spans, guests: [Place], bridge: Bridge) -> Int {
+  if spans.heading(bridge).is_street { 1 } else if guests.has(:span(bridge)) { 2 } else { 0 }
+}
+
+// The fewest swings to the sea from above each bridge, if nobody interfered.
+pub type Chart { swings: [[Int; bridge_columns]; bridge_rows] }
+
+pub fn Chart.new(spans: Spans, guests: [Place]) -> Chart {
+  var swings = [[0; bridge_columns]; bridge_rows], onward = [0; bridge_columns]
+  for row in reverse 0..bridge_rows {
+    var tolls = [0; bridge_columns]
+    for column in 0..bridge_columns {
+      tolls[column] = swings_to_clear(spans, guests, Bridge { column, row })
+      onward[column] += tolls[column]
+    }
+
+    // It may be cheaper to go west along the cross canal first, or east.
+    for column in 1..bridge_columns {
+      onward[column] = min(onward[column], tolls[column] + onward[column - 1])
+    }
+
+    for column in reverse 0..bridge_columns - 1 {
+      onward[column] = min(onward[column], tolls[column] + onward[column + 1])
+    }
+
+    swings[row] = onward
+  }
+
+  Chart { swings }
+}
+
+pub fn Chart.swings_to_sea(self, from: Berth) -> Int {
+  if from is :above(bridge) { @swings[bridge.row][bridge.column] } else { 0 }
+}
+
+// Whether a barge can enter a cross canal at one bridge, and leave it in the exit column.
+fn can_cross(spans: Spans, guests: [Place], entry: Bridge, exit: Column) -> Bool {
+  claim result == is_free_of_feet(spans, guests, entry, exit)
+
+  for column in min(entry.column, exit)..max(entry.column, exit) + 1 {
+    if swings_to_clear(spans, guests, Bridge { ..entry, column }) > 0 { return false }
+  }
+
+  true
+}
+
+// Of the bridges from the entry to the exit column, none is a street, and nobody is on any of them.
+spec fn is_free_of_feet(spans: Spans, guests: [Place], entry: Bridge, exit: Column) -> Bool {
+  every column in min(entry.column, exit)..max(entry.column, exit) + 1 {
+    bridge = Bridge { ..entry, column }
+    spans.heading(bridge) is :upright | :flat and not guests.has(:span(bridge))
+  }
+}
+
+// Whether a chain of bridges that carry no foot traffic leads from one berth to the other.
+pub spec fn is_clear_passage(spans: Spans, guests: [Place], from: Berth, to: Berth) -> Bool {
+  decreases if from is :above(bridge) { bridge_rows - bridge.row } else { 0 }
+
+  if from == to { return true }
+  :above(entry) = from else return false
+  any exit in 0..bridge_columns {
+    is_free_of_feet(spans, guests, entry, exit)
+      and if entry.row == bridge_rows - 1 {
+        to is :at_sea
+      } else {
+        is_clear_passage(spans, guests, :above(Bridge { column: exit, row: entry.row + 1 }), to)
+      }
+  }
+}
+
+// The column by which a barge leaves a cross canal, if it can. It prefers the route that needs the
+// fewest swings, then the straightest, and then the west.
+fn choose_exit(spans: Spans, guests: [Place], entry: Bridge) -> Column? {
+  claim if result is some(exit) { is_free_of_feet(spans, guests, entry, exit) }
+  claim (result is none) == not is_free_of_feet(spans, guests, entry, entry.column)
+
+  if not can_cross(spans, guests, entry, entry.column) { return none }
+
+  chart = Chart(spans, guests)
+  var best = entry.column
+  for exit in 0..bridge_columns {
+    is_better = chart.exit_rank(entry, exit) < chart.exit_rank(entry, best)
+    if is_better and can_cross(spans, guests, entry, exit) { best = exit }
+  }
+
+  best
+}
+
+fn Chart.exit_rank(self, entry: Bridge, exit: Column) -> (Int, Int) {
+  (@swings_to_sea(berth_below(Bridge { ..entry, column: exit })), (exit - entry.column).abs())
+}
+
+// Where a barge comes to rest. It goes with the ebb, downstream or across, until it's stopped.
+pub fn sail(spans: Spans, guests: [Place], from: Berth) -> Berth {
+  claim is_clear_passage(spans, guests, from, result)
+  claim if result is :above(bridge) { not is_free_of_feet(spans, guests, bridge, bridge.column) }
+
+  :above(entry) = from else return from
+  exit = choose_exit(spans, guests, entry) else return from
+  sail(spans, guests, berth_below(Bridge { ..entry, column: exit }))
+}
