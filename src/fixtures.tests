@@ -1,5 +1,6 @@
 // Short ways to write positions in tests.
 import ./channels { Berth }
+import ./game { Game, Swing }
 import ./streets { Place }
 import ./town { Bridge, Heading, Island, IslandColumn, IslandRow, Spans }
 
@@ -23,4 +24,24 @@ pub fn spans(others: Heading, listed: Str = "") -> Spans {
   }
 
   made
+}
+
+pub fn left(name: Str) -> Swing { Swing { bridge: bridge(name), spin: :left } }
+
+pub fn right(name: Str) -> Swing { Swing { bridge: bridge(name), spin: :right } }
+
+// A game in which only the bride and the first barge are still on their way.
+pub fn endgame(layout: Spans, bride: Place, barge: Berth) -> Game {
+  home = Place.island(town.church)
+  Game(layout, [bride, home, home, home], [barge, :at_sea, :at_sea, :at_sea])
+}
+
+// Uses up turns by swinging two bridges in the far corner of town.
+pub fn dawdle(start: Game, turns: Int) -> Game {
+  var now = start
+  for _ in 0..turns {
+    now = now.after(right(if now.turn() is :party { "F4" } else { "F3" }))
+  }
+
+  now
 }

@@ -1,0 +1,142 @@
+// The rules of play: whose turn it is, what a swing does, and how the game ends.
+import ./channels { Berth, Chart }
+import ./streets { Place }
+import ./town { Bridge, Spans, Spin }
+
+pub const guest_count = 4
+pub const barge_count = 4
+pub const rounds_to_bell = 20
+
+pub type Side = party | barges
+
+pub data Swing { bridge: Bridge, spin: Spin }
+
+// At the bell, no winner means a draw.
+pub type Ending = reunited | all_at_sea | bell(winner: Side?)
+
+pub fn Ending.winner(self) -> Side? {
+  match self {
+    :reunited => :party
+    :all_at_sea => :barges
+    :bell(winner) => winner
+  }
+}
+
+pub type SwingCount = Int where 0 <= it <= 2 * rounds_to_bell
+
+pub type Game {
+  pub readonly spans: Spans,
+  pub readonly guests: [Place; guest_count],  // one each, so nobody can be lost or doubled
+  pub readonly barges: [Berth; barge_count],
+  pub readonly locked: Bridge? = none,  // the bridge just swung
+  pub readonly swings_made: SwingCount = 0,
+}
+
+pub fn Game.new(spans: Spans, guests: [Place; guest_count], barges: [Berth; barge_count]) -> Game {
+  Game { spans, guests, barges }
+}
+
+pub fn Game.turn(self) -> Side {
+  if @swings_made % 2 == 0 { :party } else { :barges }
+}
+
+pub fn Game.round(self) -> Int { @swings_made / 2 + 1 }
+
+// The swings that a side's remaining routes need. Those who are in one place share one route.
+pub fn Game.swings_needed(self, side: Side) -> Int {
+  match side {
+    :party => sum_once_each(@guests, place => streets.swings_to_church(@spans, place))
+    :barges => {
+      chart = Chart(@spans, @guests)
+      sum_once_each(@barges, berth => chart.swings_to_sea(berth))
+    }
+  }
+}
+
+// Adds up a measure of the items, leaving out any repeats.
+pub fn sum_once_each<T: Equal>(items: [T], measure: fn(T) -> Int) -> Int {
+  var total = 0
+  for at, item in items {
+    if not items[..at].has(item) { total += measure(item) }
+  }
+
+  total
+}
+
+// The side that would win if the bell rang now.
+pub fn Game.leader(self) -> Side? {
+  lead = @swings_needed(:barges) - @swings_needed(:party)
+  if lead > 0 { :party } else if lead < 0 { :barges } else { none }
+}
+
+fn Game.is_reunited(self) -> Bool { @guests.all(place => place.is_church()) }
+
+fn Game.are_all_at_sea(self) -> Bool { @barges.all(berth => berth is :at_sea) }
+
+pub fn Game.is_over(self) -> Bool {
+  @is_reunited() or @are_all_at_sea() or @swings_made == 2 * rounds_to_bell
+}
+
+pub fn Game.ending(self) -> Ending? {
+  if not @is_over() { return none }
+  if @is_reunited() {
+    :reunited
+  } else if @are_all_at_sea() {
+    :all_at_sea
+  } else {
+    :bell(@leader())
+  }
+}
+
+pub fn Game.allows(self, swing: Swing) -> Bool { not @is_over() and @locked != swing.bridge }
+
+// Swings a bridge, and then moves the guests or the barges, whichever side's turn it was.
+pub fn Game.after(self, swing: Swing) -> Game {
+  require @allows(swing)
+  proved require @allows(swing)
+
+  // The bridge changes between street and channel, no other moves, and it can't be swung next.
+  claim result.spans.heading(swing.bridge).is_street != @spans.heading(swing.bridge).is_street
+  claim every other: Bridge {
+    other == swing.bridge or result.spans.heading(other) == @spans.heading(other)
+  }
+
+  claim every reply: Swing {
+    if result.allows(reply) { reply.bridge != swing.bridge }
+  }
+
+  // Each guest stays where they are, or steps between a span and an island that it rests on.
+  claim every at in 0..guest_count {
+    result.guests[at] == @guests[at]
+      or streets.is_dry_step(result.spans, @guests[at], result.guests[at])
+  }
+
+  // A barge only passes open bridges that have nobody on them, before the turn or after it.
+  claim every at in 0..barge_count {
+    channels.is_clear_passage(result.spans, @guests, @barges[at], result.barges[at])
+  }
+
+  claim result.guests == @guests or result.barges == @barges
+
+  // Every swing brings the bell nearer, and none comes after it.
+  claim result.swings_made == @swings_made + 1 and result.swings_made <= 40
+
+  var next = Game { ..self, locked: swing.bridge, swings_made: @swings_made + 1 }
+  next.spans.set(swing.bridge, @spans.heading(swing.bridge).turned(swing.spin))
+  match @turn() {
+    :party => for at, place in @guests { next.guests[at] = streets.walk(next.spans, place) }
+    :barges => for at, berth in @barges {
+      next.barges[at] = channels.sail(next.spans, @guests, berth)
+    }
+  }
+
+  next
+}
+
+// Whatever the reply is, the bridge stays as it was swung, so the town never goes back to how it
+// was.
+pub proof fn no_swing_is_undone(game: Game, swing: Swing, reply: Swing) {
+  require game.allows(swing), game.after(swing).allows(reply)
+  claim game.after(swing).after(reply).spans.heading(swing.bridge).is_street
+    != game.spans.heading(swing.bridge).is_street
+}

@@ -1,0 +1,54 @@
+import ./fixtures { above, dawdle, endgame, island, left, right, span, spans }
+
+test "only the side that swung moves" {
+  start = endgame(spans(:rising, `B1\ A1|`), island(1, 0), above("A1"))
+  expect start.turn() == :party
+
+  first = dawdle(start, 1)
+  expect (first.guests[0], first.barges[0], first.turn()) == (span("B1"), above("A1"), :barges)
+
+  second = dawdle(first, 1)
+  expect (second.guests[0], second.barges[0], second.round()) == (span("B1"), above("A2"), 2)
+}
+
+test "the bridge just swung is locked for one turn, and no other is" (reply: Swing) {
+  swung = endgame(spans(:rising), island(0, 0), above("A1")).after(left("C3"))
+  expect swung.allows(reply) == (reply.bridge.name() != "C3")
+  expect dawdle(swung, 1).allows(right("C3"))
+}
+
+test "a guest who is caught on a span rides it, and holds up the barge" {
+  boarded = dawdle(endgame(spans(:rising, `B2\`), island(1, 1), above("B2")), 1)
+  caught = boarded.after(right("B2"))
+  expect (caught.guests[0], caught.barges[0]) == (span("B2"), above("B2"))
+  expect dawdle(caught, 2).after(right("B2")).guests[0] == island(2, 1)
+  expect dawdle(caught, 2).after(left("B2")).guests[0] == island(2, 2)
+}
+
+test "the party wins when the last guest reaches the church" (swing: Swing) {
+  start = endgame(spans(:rising, "C2|"), span("C2"), above("A1"))
+  expect start.ending() is none
+  expect start.after(left("C2")).ending() == :reunited
+  expect not start.after(left("C2")).allows(swing)
+}
+
+test "the barges win when the last one reaches the sea" (swing: Swing) {
+  end = dawdle(endgame(spans(:rising), island(0, 0), above("A4")), 1).after(left("A4"))
+  expect end.ending() == :all_at_sea
+  expect not end.allows(swing)
+}
+
+test "the bell rings after twenty rounds, and the shorter routes win" {
+  (barge, ending) = each(("A2", Ending.bell(:party)), ("A3", :bell(none)), ("A4", :bell(:barges)))
+  last_turn = dawdle(endgame(spans(:rising), island(2, 1), above(barge)), 39)
+  expect last_turn.ending() is none
+  expect dawdle(last_turn, 1).ending() == ending
+  expect not dawdle(last_turn, 1).allows(left("A1"))
+}
+
+test "those who are in one place share one route" {
+  guests = [island(2, 1), island(1, 0), island(2, 1), island(3, 2)]
+  now = Game(spans(:rising), guests, [above("A1"), above("A1"), above("C4"), :at_sea])
+  expect now.swings_needed(:party) == 2 + 4
+  expect now.swings_needed(:barges) == 4 + 1
+}
