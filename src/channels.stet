@@ -5,6 +5,10 @@ import ./town { Bridge, Column, Row, Spans, bridge_columns, bridge_rows }
 // A barge waits just upstream of a bridge. It never stops in one, so every bridge is free to swing.
 pub type Berth = above(Bridge) | at_sea
 
+pub fn Berth.rows_to_sea(self) -> Int {
+  if self is :above(bridge) { bridge_rows - bridge.row } else { 0 }
+}
+
 fn berth_below(bridge: Bridge) -> Berth {
   if Row.of(bridge.row + 1) is some(row) { :above(Bridge { ..bridge, row }) } else { :at_sea }
 }
@@ -67,7 +71,7 @@ spec fn is_free_of_feet(spans: Spans, guests: [Place], entry: Bridge, exit: Colu
 
 // Whether a chain of bridges that carry no foot traffic leads from one berth to the other.
 pub spec fn is_clear_passage(spans: Spans, guests: [Place], from: Berth, to: Berth) -> Bool {
-  decreases if from is :above(bridge) { bridge_rows - bridge.row } else { 0 }
+  decreases from.rows_to_sea()
 
   if from == to { return true }
   :above(entry) = from else return false

@@ -9,6 +9,10 @@ pub const rounds_to_bell = 20
 
 pub type Side = party | barges
 
+pub fn Side.opponent(self) -> Side {
+  if self is :party { :barges } else { :party }
+}
+
 pub data Swing { bridge: Bridge, spin: Spin }
 
 // At the bell, no winner means a draw.

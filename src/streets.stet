@@ -6,14 +6,24 @@ pub type Place = island(Island) | span(Bridge)
 
 pub fn Place.is_church(self) -> Bool { self == :island(church) }
 
-// The square of the distance to the church, in half blocks.
-fn Place.remoteness(self) -> Int {
-  (east, south) = match self {
+// How far east and south of the church this is, in half blocks.
+fn Place.offset(self) -> (Int, Int) {
+  match self {
     :island(island) => (2 * (island.column - church.column), 2 * (island.row - church.row))
     :span(span) => (2 * (span.column - church.column) + 1, 2 * (span.row - church.row) + 1)
   }
+}
 
+// The square of the distance to the church, as the crow flies.
+fn Place.remoteness(self) -> Int {
+  (east, south) = @offset()
   east * east + south * south
+}
+
+// The fewest steps to the church, if every bridge obliged.
+pub fn Place.steps_to_church(self) -> Int {
+  (east, south) = @offset()
+  max(east.abs(), south.abs())
 }
 
 // A step onto a span or off it, which can be taken when the bridge lies at this heading.

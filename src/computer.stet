@@ -1,0 +1,106 @@
+// The computer player. It looks a few swings ahead, and compares both sides' remaining routes.
+import random { Rng }
+import ./game { Game, Side, Swing, sum_once_each }
+import ./town
+
+// How many swings it looks ahead, and how many of its 48 swings it considers.
+pub table Level | depth: Int | breadth: Size {
+  easy          | 1          | 12
+  normal        | 2          | 48
+  hard          | 4          | 48
+}
+
+// A swing that a route needs counts for more than the ground that it has left to cover.
+const swing_weight = 4
+const step_weight = 1
+const row_weight = 3
+
+const win_score = 10_000  // more than any routes add up to
+const beyond_any_score = 2 * win_score
+
+const all_swings: List<Swing> =
+  town.bridges.flat_map(bridge => town.Spin.all.map(spin => Swing { bridge, spin }))
+
+fn allowed_swings(now: Game) -> List<Swing> {
+  claim every swing: Swing { result.has(swing) == now.allows(swing) }
+
+  all_swings.filter(swing => now.allows(swing))
+}
+
+fn wins_at_once(now: Game, swing: Swing) -> Bool {
+  now.allows(swing) and now.after(swing).ending()?.winner() == now.turn()
+}
+
+fn route_length(now: Game, side: Side) -> Int {
+  ground = match side {
+    :party => step_weight * sum_once_each(now.guests, place => place.steps_to_church())
+    :barges => row_weight * sum_once_each(now.barges, berth => berth.rows_to_sea())
+  }
+
+  swing_weight * now.swings_needed(side) + ground
+}
+
+// How well the game stands for the side whose turn it is. A sooner win is worth more.
+fn score(now: Game) -> Int {
+  lead = route_length(now, now.turn().opponent()) - route_length(now, now.turn())
+  winner = now.ending()?.winner() else return lead
+  prize = win_score - 100 * now.swings_made
+  if winner == now.turn() { lead + prize } else { lead - prize }
+}
+
+// The games that one swing can lead to. A deeper search is quicker if it tries the best first.
+fn sequels(now: Game, is_best_first: Bool) -> List<Game> {
+  var games = allowed_swings(now).map(swing => now.after(swing))
+  if is_best_first { games.sort_by_int(next => score(next)) }
+  games
+}
+
+// The score after `depth` more swings of best play, held between the floor and the ceiling.
+// This is negamax with alpha-beta pruning.
+fn search(now: Game, depth: Int, floor: Int, ceiling: Int) -> Int {
+  if depth == 0 or now.is_over() { return score(now).clamp(floor, ceiling) }
+
+  var best = floor
+  for next in sequels(now, is_best_first: depth > 1) {
+    best = -search(next, depth - 1, -ceiling, -best)
+    if best == ceiling { break }
+  }
+
+  best
+}
+
+// The best of these swings. Among equals, it's the one that does the most good straight away.
+fn best_swing(now: Game, swings: [Swing], depth: Int) -> Swing {
+  require not swings.is_empty()
+  proved require every swing in swings { now.allows(swing) }
+  claim now.allows(result)
+
+  var ranked = swings.map(swing => (swing, now.after(swing)))
+  ranked.sort_by_int(((_, next)) => score(next))
+
+  var best = ranked[0].0, best_score = -beyond_any_score
+  for (swing, next) in ranked {
+    found = -search(next, depth - 1, -beyond_any_score, -best_score)
+    if found > best_score {
+      best = swing
+      best_score = found
+    }
+  }
+
+  best
+}
+
+// Chooses a swing for the side whose turn it is.
+pub fn choose(now: Game, level: Level, edit rng: Rng) -> Swing {
+  require not now.is_over()
+  claim now.allows(result)
+  claim every swing: Swing {
+    if wins_at_once(now, swing) { wins_at_once(now, result) }
+  }
+
+  var swings = allowed_swings(now)
+  if swings.first_where(swing => wins_at_once(now, swing)) is some(win) { return win }
+
+  rng.shuffle(edit swings)
+  best_swing(now, swings.first_items(level.breadth), level.depth)
+}

@@ -1,0 +1,57 @@
+import ./channels { Berth }
+import ./fixtures { above, dawdle, endgame, island, left, right, span, spans }
+import ./streets { Place }
+
+fn reply(now: Game, level: Level, seed: Int = 1) -> Game {
+  require not now.is_over()
+
+  var rng = random.new(seed)
+  now.after(choose(now, level, edit rng))
+}
+
+test "it brings the last guest home" {
+  now = endgame(spans(:rising, "C2|"), span("C2"), above("A4"))
+  expect reply(now, each(Level.all), each(1..9)).ending() == :reunited
+}
+
+test "it gets the last barge to sea" {
+  now = dawdle(endgame(spans(:rising, "B3| B4-"), island(0, 0), above("A3")), 1)
+  expect reply(now, each(Level.all), each(1..9)).ending() == :all_at_sea
+}
+
+test "it takes a win at the bell" {
+  now = dawdle(endgame(spans(:rising), island(2, 1), above("A3")), 39)
+  expect now.leader() is none
+  expect reply(now, each(Level.all), each(1..9)).ending() == :bell(:barges)
+}
+
+test "it leaves the locked bridge alone, even when that would win" {
+  now = endgame(spans(:rising, "A4|"), island(0, 0), above("A4")).after(right("A4"))
+  expect reply(now, each(Level.all)).barges[0] == above("A4")
+}
+
+test "it swings the bride away from the church door" {
+  now = dawdle(endgame(spans(:rising, `C2\`), island(2, 1), above("A1")), 1)
+  expect reply(now, each(:normal, :hard)).locked?.name() == "C2"
+}
+
+test "it shuts a channel that the last barge is about to run" {
+  now = endgame(spans(:rising, "A2| A3| A4|"), island(2, 1), above("A1"))
+  blocked = reply(now, each(:normal, :hard))
+  expect not allowed_swings(blocked).any(swing => wins_at_once(blocked, swing))
+}
+
+// A slow model, with no pruning and no ordering.
+fn minimax(now: Game, depth: Int) -> Int {
+  if depth == 0 or now.is_over() { return score(now) }
+  -allowed_swings(now).map(swing => minimax(now.after(swing), depth - 1)).sorted()[0]
+}
+
+test "pruning doesn't change the score" (
+  layout: town.Spans,
+  guests: [Place; 4],
+  barges: [Berth; 4],
+) {
+  now = Game(layout, guests, barges)
+  expect search(now, 2, -beyond_any_score, beyond_any_score) == minimax(now, 2)
+}
