@@ -1,0 +1,63 @@
+// Makes the town that a game starts in.
+import arrays
+import random { Rng }
+import ./channels { Berth }
+import ./computer
+import ./game { Game, barge_count, guest_count }
+import ./streets { Place }
+import ./town { Bridge, Heading, Island, Spans, bridge_columns, bridge_rows }
+
+const open_bridge_chance = 0.2
+const close_margin = 2  // in swings
+
+// The islands around the edge of town.
+fn outskirts() -> List<Place> {
+  var found = List<Place>()
+  for row in 0..=bridge_rows {
+    for column in 0..=bridge_columns {
+      if row == 0 or row == bridge_rows or column == 0 or column == bridge_columns {
+        found.push(:island(Island { column, row }))
+      }
+    }
+  }
+
+  found
+}
+
+fn river_berths() -> List<Berth> {
+  town.bridges.filter(bridge => bridge.row == 0).map(bridge => Berth.above(bridge))
+}
+
+// The first row is all streets, so that no barge starts with a free run.
+fn random_heading(bridge: Bridge, edit rng: Rng) -> Heading {
+  street: Heading = if rng.chance(0.5) { :rising } else { :falling }
+  if bridge.row > 0 and rng.chance(open_bridge_chance) { street.turned(:right) } else { street }
+}
+
+fn random_town(edit rng: Rng) -> Game {
+  var spans = Spans.all(:rising)
+  for bridge in town.bridges { spans.set(bridge, random_heading(bridge, edit rng)) }
+
+  guests = rng.sample(outskirts(), guest_count)
+  barges = rng.sample(river_berths(), barge_count)
+  Game(spans, arrays.filled_by(at => guests[at]), arrays.filled_by(at => barges[at]))
+}
+
+fn play_out(start: Game, edit rng: Rng) -> Game {
+  var now = start
+  while not now.is_over() { now = now.after(computer.choose(now, :normal, edit rng)) }
+  now
+}
+
+fn is_narrow_win_for_party(end: Game) -> Bool {
+  end.ending() == :reunited and end.swings_needed(:barges) <= close_margin
+}
+
+// Most random towns favor the barges. So this deals until the computer, playing itself, just gets
+// the party home first. When such towns are played again, each side wins about half of the games.
+pub fn even_town(edit rng: Rng) -> Game {
+  loop {
+    start = random_town(edit rng)
+    if is_narrow_win_for_party(play_out(start, edit rng)) { return start }
+  }
+}
