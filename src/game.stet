@@ -7,6 +7,13 @@ pub const guest_count = 4
 pub const barge_count = 4
 pub const rounds_to_bell = 20
 
+pub table Guest | initial: Str {
+  bride         | "B"
+  groom         | "G"
+  vicar         | "V"
+  piper         | "P"
+}
+
 pub type Side = party | barges
 
 pub fn Side.opponent(self) -> Side {
@@ -39,6 +46,8 @@ pub type Game {
 pub fn Game.new(spans: Spans, guests: [Place; guest_count], barges: [Berth; barge_count]) -> Game {
   Game { spans, guests, barges }
 }
+
+pub fn Game.place_of(self, guest: Guest) -> Place { @guests[Int(guest)] }
 
 pub fn Game.turn(self) -> Side {
   if @swings_made % 2 == 0 { :party } else { :barges }
