@@ -7,11 +7,11 @@ pub const guest_count = 4
 pub const barge_count = 4
 pub const rounds_to_bell = 20
 
-pub table Guest | initial: Str {
-  bride         | "B"
-  groom         | "G"
-  vicar         | "V"
-  piper         | "P"
+pub table Guest | initial: Str | title: Str {
+  bride         | "B"          | "Bride"
+  groom         | "G"          | "Groom"
+  vicar         | "V"          | "Vicar"
+  piper         | "P"          | "Piper"
 }
 
 pub type Side = party | barges

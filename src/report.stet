@@ -1,0 +1,117 @@
+// Puts a game into words: what a turn did, how the routes stand, and how it ended.
+import ./channels { Berth, Chart }
+import ./game { Ending, Game, Guest, Side, Swing }
+import ./streets
+import ./town { Bridge, Corner, Island }
+
+pub table player(side: Side) -> Str {
+  :party  => "Best Man"
+  :barges => "Harbormaster"
+}
+
+// Gives "Bride steps", or "Bride, Groom and Piper step".
+fn guests_do(guests: [Guest], one: Str, many: Str) -> Text {
+  "{names(guests)} {if guests.size == 1 { one } else { many }}"
+}
+
+fn names(guests: [Guest]) -> Text {
+  var titles = guests.map(guest => guest.title)
+  last = titles.pop() else panic("a group has at least one guest")
+  if titles.is_empty() { last } else { "{titles.join(", ")} and {last}" }
+}
+
+// A swing as a player would type it.
+pub fn notation(now: Game, swing: Swing) -> Text {
+  "{swing.bridge.name()} {now.spans.heading(swing.bridge).turned(swing.spin).glyph}"
+}
+
+fn landing(bridge: Bridge, island: Island) -> Text {
+  if island == town.church { return "off {bridge.name()} into the church!" }
+  corner = Corner.all.first_where(each => bridge.island_at(each) == island)
+    else panic("a span only reaches the islands at its corners")
+  "off {bridge.name()} to the {corner.name}."
+}
+
+fn steps(before: Game, after: Game) -> List<Text> {
+  var lines = List<Text>()
+  journeys = Guest.all.group_by(guest => (before.place_of(guest), after.place_of(guest)))
+  for journey, guests in journeys {
+    way = match journey {
+      (:island(_), :span(bridge)) => "onto {bridge.name()}."
+      (:span(bridge), :island(island)) => landing(bridge, island)
+      else => continue
+    }
+
+    lines.push("The {guests_do(guests, "steps", "step")} {way}")
+  }
+
+  lines
+}
+
+fn voyages(before: Game, after: Game) -> List<Text> {
+  var convoys = Map<(Bridge, Berth), Int>()
+  for at, from in before.barges {
+    if from is :above(bridge) and after.barges[at] != from {
+      convoys.increment((bridge, after.barges[at]))
+    }
+  }
+
+  convoys.map(((entry, to), count) => {
+    subject = if count == 1 { "A barge sails" } else { "{count} barges sail" }
+    reach = if to is :above(bridge) { "as far as {bridge.name()}." } else { "and out to sea!" }
+    "{subject} through {entry.name()} {reach}"
+  })
+}
+
+// What happened on the turn that took the game from `before` to `after`.
+pub fn turn(before: Game, swing: Swing, after: Game) -> List<Text> {
+  heading = after.spans.heading(swing.bridge)
+  effect = if heading.is_street { "making a street" } else { "opening a channel" }
+  var lines: List<Text> = [
+    "The {player(before.turn())} swings {swing.bridge.name()} to {heading.glyph} ({effect}).",
+  ]
+
+  riders = Guest.all.filter(guest => before.place_of(guest) == :span(swing.bridge))
+  if not riders.is_empty() {
+    hold_up = if heading.is_street { "" } else { ", so no barge may pass" }
+    lines.push("The {guests_do(riders, "rides", "ride")} around with it{hold_up}.")
+  }
+
+  lines + steps(before, after) + voyages(before, after)
+}
+
+pub fn standing(now: Game) -> Text {
+  "Swings still needed: party {now.swings_needed(:party)}, barges {now.swings_needed(:barges)}."
+}
+
+fn need(swings: Int) -> Text {
+  if swings == 0 { "the way is clear" } else { swings.with_noun("swing", "swings") }
+}
+
+// A line for each group of guests or barges, with the swings that its route needs.
+pub fn routes(now: Game) -> List<Text> {
+  party = Guest.all.group_by(guest => now.place_of(guest)).map((place, guests) => {
+    if place.is_church() { return "{names(guests)}: in the church" }
+    aboard = if place is :span(bridge) { " on {bridge.name()}" } else { "" }
+    "{names(guests)}{aboard}: {need(streets.swings_to_church(now.spans, place))}"
+  })
+
+  chart = Chart(now.spans, now.guests)
+  fleet = now.barges.group_by(berth => berth).map((berth, barges) => {
+    group = barges.size.with_noun("barge", "barges")
+    match berth {
+      :at_sea => "{group}: at sea"
+      :above(bridge) => "{group} above {bridge.name()}: {need(chart.swings_to_sea(berth))}"
+    }
+  })
+
+  party + fleet + [standing(now)]
+}
+
+pub table verdict(ending: Ending) -> Str {
+  :reunited            => "The party is together at last. The Best Man wins!"
+  :all_at_sea          => "The last barge has caught the tide. The Harbormaster wins!"
+  :bell(some(:party))  => "DONG! The bell rings with the party ahead. The Best Man wins!"
+  :bell(some(:barges)) => "DONG! The bell rings with the barges ahead. The Harbormaster wins!"
+  :bell(none)          => "DONG! The bell rings with both sides level. It's a draw."
+}
