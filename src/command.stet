@@ -1,0 +1,58 @@
+// Reads a line that the player typed.
+import ./game { Game, Swing }
+import ./town { Bridge, Heading, Spin }
+
+pub type Command = swing(Swing) | preview(Swing) | hint | routes | map | help | quit
+
+pub type Mistake = unknown | locked(Bridge) | wrong_way(Bridge, lies_at: Heading)
+
+pub fn Mistake.advice(self) -> Text {
+  match self {
+    :unknown => "Type a bridge from A1 to F4 and a way to swing it, such as C2 left, or help."
+    :locked(bridge) => "{bridge.name()} was just swung, and is locked for this turn."
+    :wrong_way(bridge, heading) => {
+      ways = Spin.all.map(spin => "{spin.name} to {heading.turned(spin).glyph}")
+      "{bridge.name()} lies {heading.glyph} now. It can swing {ways.join(" or ")}"
+    }
+  }
+}
+
+// A way is a spin, or the shape that the span should end up in.
+fn parse_way(way: Str, heading: Heading) -> Spin? {
+  match way {
+    "l" | "left" => :left
+    "r" | "right" => :right
+    else => Spin.all.first_where(spin => heading.turned(spin).glyph == way)
+  }
+}
+
+// Reads "c2 left" or "c2/".
+fn parse_swing(text: Str, now: Game) -> Swing {
+  claim if succeeds { now.locked != result.bridge }
+
+  name = text.first_bytes(2)
+  bridge = town.bridges.first_where(each => name.equals_no_case_ascii(each.name()))
+    else fail Mistake.unknown
+  if now.locked == bridge { fail Mistake.locked(bridge) }
+
+  heading = now.spans.heading(bridge)
+  spin =
+    parse_way(text.trim_prefix(name).trim(), heading) else fail Mistake.wrong_way(bridge, heading)
+  Swing { bridge, spin }
+}
+
+pub fn parse(line: [u8], now: Game) -> Command {
+  claim if succeeds and result is :swing(swing) | :preview(swing) { now.locked != swing.bridge }
+
+  text = (line.utf8() else fail Mistake.unknown).trim().lower_ascii()
+  if text.strip_prefix("try ") is some(rest) { return :preview(parse_swing(rest.trim(), now)) }
+
+  match text {
+    "hint" => :hint
+    "routes" => :routes
+    "map" => :map
+    "help" | "?" => :help
+    "quit" | "q" => :quit
+    else => :swing(parse_swing(text, now))
+  }
+}

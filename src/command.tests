@@ -1,0 +1,45 @@
+import ./fixtures { above, bridge, endgame, island, left, right, spans }
+import ./report
+
+// Every bridge lies /, but for D3, which was just swung.
+fn position() -> Game {
+  endgame(spans(:rising), island(0, 0), above("A1")).after(left("D3"))
+}
+
+test "a swing can be given by its spin or by its shape" {
+  expect parse(each("C2 left", "c2 l", "c2|", "  C2 \t | "), position()) == :swing(left("C2"))
+  expect parse(each("F4 RIGHT", "f4r", "f4 -"), position()) == :swing(right("F4"))
+}
+
+test "the other commands" {
+  expect parse("try  a1 -", position()) == :preview(right("A1"))
+  expect ["hint", "Routes", "map", "help", "?", "quit", "q"].map(word => parse(word, position()))
+    == [:hint, :routes, :map, :help, :help, :quit, :quit]
+}
+
+test "the bridge just swung is refused, whichever way" {
+  expect parse(each("d3 left", "d3 right", "d3 /", "try d3 r"), position()) fails :locked(_)
+}
+
+test "a shape that one swing can't reach is refused, with the ones that it can" {
+  expect parse(each("c2", "c2 /", `c2 \`, "c22 l", "c2 l r"), position()) fails :wrong_way(
+    _, :rising,
+  )
+  expect Mistake.wrong_way(bridge("C2"), :rising).advice()
+    == "C2 lies / now. It can swing left to | or right to -"
+}
+
+test "anything else is unknown" {
+  expect parse(
+    each("", "g1 l", "a5 l", "a0 l", "try", "undo", "aé", "🌉"),
+    position(),
+  ) fails :unknown
+  expect parse([0xff, 0xfe], position()) fails :unknown
+}
+
+test "a swing that the program suggests can be typed back" (swing: Swing) {
+  now = position()
+  if now.allows(swing) {
+    expect parse(report.notation(now, swing), now) == :swing(swing)
+  }
+}
