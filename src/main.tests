@@ -1,0 +1,93 @@
+// These tests run the real main on a simulated machine.
+import server/scenarios { run_command }
+
+fn with_game(scene: fn()) { scenarios.run(main, autostart: false, scene) }
+
+fn output(options: Str, input: Str = "") -> Text {
+  run = run_command("--town 7 {options}", input: input)
+  expect run.exit_code == 0 and run.stderr == ""
+  run.stdout
+}
+
+// What's said from the first prompt on, without maps, standings and other indented lines.
+fn dialogue(options: Str, input: Str) -> List<Text> {
+  printed = output(options, input)
+  lines = printed.lines()
+    .filter(line => not (line.is_empty() or line.starts_with(" ") or line.starts_with("Swings")))
+  first = lines.find_where(line => line.starts_with("Round")) else panic("there was no prompt")
+  lines[first..].map(line => "{line}")
+}
+
+test "two people take turns, and neither may undo the other's swing" with scenarios {
+  with_game(() => {
+    expect dialogue("--play both", "d1 left\nd1 right\nz9\na1 |\r\nquit\nb1 l\n") == [
+      "Round 1 of 20. Your swing, Best Man?",
+      "The Best Man swings D1 to | (opening a channel).",
+      "The Bride steps onto E1.",
+      "Round 1 of 20. Your swing, Harbormaster?",
+      "D1 was just swung, and is locked for this turn.",
+      "Round 1 of 20. Your swing, Harbormaster?",
+      "Type a bridge from A1 to F4 and a way to swing it, such as C2 left, or help.",
+      "Round 1 of 20. Your swing, Harbormaster?",
+      "The Harbormaster swings A1 to | (opening a channel).",
+      "A barge sails through A1 as far as A2.",
+      "A barge sails through D1 as far as D2.",
+      "Round 2 of 20. Your swing, Best Man?",
+      "The wedding is postponed. Goodbye!",
+    ]
+  })
+}
+
+test "the computer takes the side that you don't" with scenarios {
+  with_game(() => {
+    as_party = dialogue("", "f1 l\n")
+    expect as_party[0] == "Round 1 of 20. Your swing, Best Man?"
+    expect as_party.count(line => line.starts_with("The Harbormaster swings")) == 1
+    expect as_party.has("Round 2 of 20. Your swing, Best Man?")
+
+    as_barges = output("--play barges")
+    expect as_barges.count("The Best Man swings") == 1
+    expect as_barges.ends_with("Your swing, Harbormaster?\nThe wedding is postponed. Goodbye!\n")
+  })
+}
+
+test "looking around costs no turn, and doesn't change the computer's reply" with scenarios {
+  with_game(() => {
+    prompt = "Round 1 of 20. Your swing, Best Man?\n"
+    curious = output("--level easy", "help\nroutes\nmap\nhint\ntry f1 r\na4 /\n")
+    plain = output("--level easy", "a4 /\n")
+    [opening, help, routes, map, hint, preview, rest] =
+      curious.split_text(prompt).list() else panic("expected a prompt for each command")
+
+    expect help.starts_with("THE AIM\n")
+    expect routes.starts_with("  Bride: 2 swings\n")
+    expect map.contains("THE SEA") and opening.ends_with(map)
+    expect hint == "The old bridge keeper would swing A4 /\n"
+    expect preview.starts_with("If you do that:\n  The Best Man swings F1 to |")
+    expect plain == opening + prompt + rest
+  })
+}
+
+test "the bell ends the game after forty swings, however many more are typed" with scenarios {
+  with_game(() => {
+    lines = dialogue("--play both", "b1 l\nf1 l\n".repeat(30))
+    expect lines.count(line => line.contains(" swings ")) == 40
+    expect lines[lines.size - 1].starts_with("DONG!")
+  })
+}
+
+test "the computer plays itself to the end, the same way each time" with scenarios {
+  with_game(() => {
+    watched = output("--play neither")
+    expect watched.ends_with("wins!\n") and not watched.contains("Your swing")
+    expect watched == output("--play neither")
+  })
+}
+
+test "a wrong option is refused" with scenarios {
+  with_game(() => {
+    for options in ["--play vicar", "--level 3", "--town -1", "--town x"] {
+      expect run_command(options).exit_code == 2
+    }
+  })
+}

@@ -1,0 +1,107 @@
+// Plays one game at the terminal, a whole line at a time.
+import io
+import random { Rng }
+import ./command
+import ./computer { Level }
+import ./game { Game, Side, Swing, rounds_to_bell }
+import ./picture
+import ./report
+
+const help: Str = embed "help.txt"
+
+const legend = [
+  `Guests B G V P head for the church /+\ and barges [1] for the sea.`,
+  `Bridges that lie / or \ are streets, | or - are channels, and (o) is locked.`,
+  `To swing one, type c2 left or c2 right. Type help for the rules.`,
+]
+
+// The sides that people play. The computer plays the rest.
+pub type Humans = party | barges | both | neither
+
+table is_human(humans: Humans, side: Side) -> Bool {
+  :party or :both  | :party  => true
+  :barges or :both | :barges => true
+  _                | _       => false
+}
+
+fn print_lines(lines: [Text], indent: Str = "") {
+  for line in lines { Console.print("{indent}{line}") }
+}
+
+fn show(now: Game) {
+  Console.print("")
+  print_lines(picture.draw(now))
+  Console.print(report.standing(now))
+}
+
+fn preview(now: Game, swing: Swing) {
+  proved require now.allows(swing)
+
+  next = now.after(swing)
+  Console.print("If you do that:")
+  print_lines(report.turn(now, swing, next) + [report.standing(next)], indent: "  ")
+  if next.ending() is some(ending) { Console.print("  {report.verdict(ending)}") }
+}
+
+// A hint has a generator of its own, so that asking for one doesn't change the computer's play.
+fn hint(now: Game) {
+  require not now.is_over()
+
+  var rng = random.new(0)
+  swing = computer.choose(now, :hard, edit rng)
+  Console.print("The old bridge keeper would swing {report.notation(now, swing)}")
+}
+
+// Answers commands until the player makes a swing. Returns none if they leave.
+fn ask(now: Game, edit input: io.Reader) -> Swing? {
+  require not now.is_over()
+  claim if succeeds and result is some(swing) { now.allows(swing) }
+
+  loop {
+    Console.print(
+      "Round {now.round()} of {rounds_to_bell}. Your swing, {report.player(now.turn())}?"
+    )
+    line = try input.read_line()
+    typed = command.parse(line, now) catch mistake {
+      Console.print(mistake.advice())
+      continue
+    }
+
+    match typed {
+      :swing(swing) => return swing
+      :preview(swing) => preview(now, swing)
+      :hint => hint(now)
+      :routes => print_lines(report.routes(now), indent: "  ")
+      :map => show(now)
+      :help => Console.print(help)
+      :quit => return none
+    }
+  }
+}
+
+pub fn play(start: Game, humans: Humans, level: Level, edit rng: Rng) {
+  for line in legend { Console.print(line) }
+
+  var now = start, input = io.stdin()
+  while not now.is_over() {
+    is_asked = is_human(humans, now.turn())
+    if is_asked or (humans is :neither and now.turn() is :party) { show(now) }
+
+    swing = if is_asked {
+      ask(now, edit input) else break
+    } else {
+      computer.choose(now, level, edit rng)
+    }
+
+    next = now.after(swing)
+    print_lines(report.turn(now, swing, next))
+    now = next
+  }
+
+  if now.ending() is some(ending) {
+    show(now)
+    Console.print(report.verdict(ending))
+  } else {
+    Console.print("The wedding is postponed. Goodbye!")
+  }
+}
