@@ -90,12 +90,26 @@ fn best_swing(now: Game, swings: [Swing], depth: Int) -> Swing {
   best
 }
 
+// What it is to win, said apart from the code that decides it.
+spec fn has_won(end: Game, side: Side) -> Bool {
+  is_reunited = every place in end.guests { place == :island(town.church) }
+  are_at_sea = every berth in end.barges { berth is :at_sea }
+  has_rung = end.swings_made == 40 and not is_reunited and not are_at_sea
+  lead = end.swings_needed(:barges) - end.swings_needed(:party)
+  match side {
+    :party => is_reunited or (has_rung and lead > 0)
+    :barges => are_at_sea or (has_rung and lead < 0)
+  }
+}
+
 // Chooses a swing for the side whose turn it is.
 pub fn choose(now: Game, level: Level, edit rng: Rng) -> Swing {
   require not now.is_over()
   claim now.allows(result)
   claim every swing: Swing {
-    if wins_at_once(now, swing) { wins_at_once(now, result) }
+    if now.allows(swing) and has_won(now.after(swing), now.turn()) {
+      has_won(now.after(result), now.turn())
+    }
   }
 
   var swings = allowed_swings(now)
