@@ -4,14 +4,20 @@ import ./town { Bridge, Heading, Spin }
 
 pub type Command = swing(Swing) | preview(Swing) | hint | routes | map | help | quit
 
-pub type Mistake = unknown | locked(Bridge) | wrong_way(Bridge, lies_at: Heading)
+pub type Mistake =
+  | unknown
+  | locked(Bridge)
+  | taking_back(Bridge)
+  | wrong_way(Bridge, lies_at: Heading)
 
-pub fn Mistake.advice(self) -> Text {
+pub fn Mistake.advice(self, now: Game) -> Text {
   match self {
     :unknown => "Type a bridge from A1 to F4 and a way to swing it, such as C2 left, or help."
     :locked(bridge) => "{bridge.name()} was just swung, and is locked for this turn."
+    :taking_back(bridge) => "You can't take back your last swing, but {bridge.name()} can swing on."
     :wrong_way(bridge, heading) => {
-      ways = Spin.all.map(spin => "{spin.name} to {heading.turned(spin).glyph}")
+      spins = Spin.all.filter(spin => now.allows(Swing { bridge, spin }))
+      ways = spins.map(spin => "{spin.name} to {heading.turned(spin).glyph}")
       "{bridge.name()} lies {heading.glyph} now. It can swing {ways.join(" or ")}"
     }
   }
@@ -28,21 +34,25 @@ fn parse_way(way: Str, heading: Heading) -> Spin? {
 
 // Reads "c2 left" or "c2/".
 fn parse_swing(text: Str, now: Game) -> Swing {
-  claim if succeeds { now.locked != result.bridge }
+  claim if succeeds { now.is_over() or now.allows(result) }
 
   name = text.first_bytes(2)
   bridge = town.bridges.first_where(each => name.equals_no_case_ascii(each.name()))
     else fail Mistake.unknown
-  if now.locked == bridge { fail Mistake.locked(bridge) }
+  if now.is_locked(bridge) { fail Mistake.locked(bridge) }
 
   heading = now.spans.heading(bridge)
   spin =
     parse_way(text.trim_prefix(name).trim(), heading) else fail Mistake.wrong_way(bridge, heading)
-  Swing { bridge, spin }
+  swing = Swing { bridge, spin }
+  if now.is_taking_back(swing) { fail Mistake.taking_back(bridge) }
+  swing
 }
 
 pub fn parse(line: [u8], now: Game) -> Command {
-  claim if succeeds and result is :swing(swing) | :preview(swing) { now.locked != swing.bridge }
+  claim if succeeds and result is :swing(swing) | :preview(swing) {
+    now.is_over() or now.allows(swing)
+  }
 
   text = (line.utf8() else fail Mistake.unknown).trim().lower_ascii()
   if text.strip_prefix("try ") is some(rest) { return :preview(parse_swing(rest.trim(), now)) }

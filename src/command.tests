@@ -25,8 +25,15 @@ test "a shape that one swing can't reach is refused, with the ones that it can" 
   expect parse(each("c2", "c2 /", `c2 \`, "c22 l", "c2 l r"), position()) fails :wrong_way(
     _, :rising,
   )
-  expect Mistake.wrong_way(bridge("C2"), :rising).advice()
+  expect Mistake.wrong_way(bridge("C2"), :rising).advice(position())
     == "C2 lies / now. It can swing left to | or right to -"
+}
+
+test "taking back your own swing is refused, and isn't suggested" {
+  now = position().after(left("F4"))
+  expect parse(each("d3 right", "d3 /", "try d3 r"), now) fails :taking_back(_)
+  expect Mistake.wrong_way(bridge("D3"), :upright).advice(now)
+    == `D3 lies | now. It can swing left to \`
 }
 
 test "anything else is unknown" {

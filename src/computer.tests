@@ -32,7 +32,7 @@ test "it leaves the locked bridge alone, even when that would win" {
 
 test "it swings the bride away from the church door" {
   now = dawdle(endgame(spans(:rising, `C2\`), island(2, 1), above("A1")), 1)
-  expect reply(now, each(:normal, :hard)).locked?.name() == "C2"
+  expect reply(now, each(:normal, :hard)).is_locked(fixtures.bridge("C2"))
 }
 
 test "it shuts a channel that the last barge is about to run" {

@@ -39,7 +39,8 @@ pub type Game {
   pub readonly spans: Spans,
   pub readonly guests: [Place; guest_count],  // one each, so nobody can be lost or doubled
   pub readonly barges: [Berth; barge_count],
-  pub readonly locked: Bridge? = none,  // the bridge just swung
+  last_swing: Swing? = none,
+  own_last_swing: Swing? = none,  // of the side whose turn it is
   pub readonly swings_made: SwingCount = 0,
 }
 
@@ -101,7 +102,17 @@ pub fn Game.ending(self) -> Ending? {
   }
 }
 
-pub fn Game.allows(self, swing: Swing) -> Bool { not @is_over() and @locked != swing.bridge }
+// The bridge just swung can't be swung either way.
+pub fn Game.is_locked(self, bridge: Bridge) -> Bool { @last_swing?.bridge == bridge }
+
+// Without this rule, a player could rock one bridge to and fro, and keep it locked until the bell.
+pub fn Game.is_taking_back(self, swing: Swing) -> Bool {
+  @own_last_swing is some(own) and own.bridge == swing.bridge and own.spin != swing.spin
+}
+
+pub fn Game.allows(self, swing: Swing) -> Bool {
+  not (@is_over() or @is_locked(swing.bridge) or @is_taking_back(swing))
+}
 
 // Swings a bridge, and then moves the guests or the barges, whichever side's turn it was.
 pub fn Game.after(self, swing: Swing) -> Game {
@@ -117,6 +128,10 @@ pub fn Game.after(self, swing: Swing) -> Game {
   claim every reply: Swing {
     if result.allows(reply) { reply.bridge != swing.bridge }
   }
+
+  // It turns the way that was asked, and the last two swings are remembered.
+  claim result.spans.heading(swing.bridge) == @spans.heading(swing.bridge).turned(swing.spin)
+  claim result.last_swing == swing and result.own_last_swing == @last_swing
 
   // Each guest stays where they are, or steps between a span and an island that it rests on.
   claim every at in 0..guest_count {
@@ -134,7 +149,13 @@ pub fn Game.after(self, swing: Swing) -> Game {
   // Every swing brings the bell nearer, and none comes after it.
   claim result.swings_made == @swings_made + 1 and result.swings_made <= 40
 
-  var next = Game { ..self, locked: swing.bridge, swings_made: @swings_made + 1 }
+  var next = Game {
+    ..self,
+    last_swing: swing,
+    own_last_swing: @last_swing,
+    swings_made: @swings_made + 1,
+  }
+
   next.spans.set(swing.bridge, @spans.heading(swing.bridge).turned(swing.spin))
   match @turn() {
     :party => for at, place in @guests { next.guests[at] = streets.walk(next.spans, place) }
@@ -152,4 +173,12 @@ pub proof fn no_swing_is_undone(game: Game, swing: Swing, reply: Swing) {
   require game.allows(swing), game.after(swing).allows(reply)
   claim game.after(swing).after(reply).spans.heading(swing.bridge).is_street
     != game.spans.heading(swing.bridge).is_street
+}
+
+// Nor can the player who swung it put it back on their next turn.
+pub proof fn no_swing_is_taken_back(game: Game, swing: Swing, reply: Swing, next: Swing) {
+  require game.allows(swing), game.after(swing).allows(reply)
+  require game.after(swing).after(reply).allows(next)
+  claim game.after(swing).after(reply).after(next).spans.heading(swing.bridge)
+    != game.spans.heading(swing.bridge)
 }

@@ -14,7 +14,13 @@ test "only the side that swung moves" {
 test "the bridge just swung is locked for one turn, and no other is" (reply: Swing) {
   swung = endgame(spans(:rising), island(0, 0), above("A1")).after(left("C3"))
   expect swung.allows(reply) == (reply.bridge.name() != "C3")
-  expect dawdle(swung, 1).allows(right("C3"))
+  expect dawdle(swung, 1).allows(left("C3"))
+  expect dawdle(swung, 2).allows(right("C3"))
+}
+
+test "you may carry on with your last bridge, but not take the swing back" (next: Swing) {
+  now = dawdle(endgame(spans(:rising), island(0, 0), above("A1")).after(left("C3")), 1)
+  expect now.allows(next) == (next != right("C3") and next.bridge.name() != "F3")
 }
 
 test "a guest who is caught on a span rides it, and holds up the barge" {

@@ -5,7 +5,8 @@ THE AIM
   whose routes need fewer swings wins. Those in one place share one route.
 
 A TURN
-  Swing any bridge one notch, except the one that was just swung.
+  Swing any bridge one notch, except the one that was just swung. You may
+  carry on with your own last bridge, but not swing it back.
   Right is clockwise:  |  /  -  \  and around again. Left goes back.
   / and \ are streets, which join two islands. | and - are open channels.
 

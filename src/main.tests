@@ -1,4 +1,5 @@
-// These tests run the real main on a simulated machine.
+// These tests run the real main on a simulated machine. A town is chosen by a trial game, so a
+// change to the rules or to the computer's play can change town 7.
 import server/scenarios { run_command }
 
 fn with_game(scene: fn()) { scenarios.run(main, autostart: false, scene) }
@@ -23,15 +24,17 @@ test "two people take turns, and neither may undo the other's swing" with scenar
     expect dialogue("--play both", "d1 left\nd1 right\nz9\na1 |\r\nquit\nb1 l\n") == [
       "Round 1 of 20. Your swing, Best Man?",
       "The Best Man swings D1 to | (opening a channel).",
-      "The Bride steps onto E1.",
+      "The Groom steps onto F1.",
+      "The Vicar steps onto C4.",
+      "The Piper steps onto E1.",
       "Round 1 of 20. Your swing, Harbormaster?",
       "D1 was just swung, and is locked for this turn.",
       "Round 1 of 20. Your swing, Harbormaster?",
       "Type a bridge from A1 to F4 and a way to swing it, such as C2 left, or help.",
       "Round 1 of 20. Your swing, Harbormaster?",
       "The Harbormaster swings A1 to | (opening a channel).",
-      "A barge sails through A1 as far as A2.",
       "A barge sails through D1 as far as D2.",
+      "A barge sails through A1 as far as A2.",
       "Round 2 of 20. Your swing, Best Man?",
       "The wedding is postponed. Goodbye!",
     ]
@@ -54,16 +57,16 @@ test "the computer takes the side that you don't" with scenarios {
 test "looking around costs no turn, and doesn't change the computer's reply" with scenarios {
   with_game(() => {
     prompt = "Round 1 of 20. Your swing, Best Man?\n"
-    curious = output("--level easy", "help\nroutes\nmap\nhint\ntry f1 r\na4 /\n")
-    plain = output("--level easy", "a4 /\n")
+    curious = output("--level easy", "help\nroutes\nmap\nhint\ntry f1 r\na4 -\n")
+    plain = output("--level easy", "a4 -\n")
     [opening, help, routes, map, hint, preview, rest] =
       curious.split_text(prompt).list() else panic("expected a prompt for each command")
 
     expect help.starts_with("THE AIM\n")
     expect routes.starts_with("  Bride: 2 swings\n")
     expect map.contains("THE SEA") and opening.ends_with(map)
-    expect hint == "The old bridge keeper would swing A4 /\n"
-    expect preview.starts_with("If you do that:\n  The Best Man swings F1 to |")
+    expect hint == "The old bridge keeper would swing E3 \\\n"
+    expect preview.starts_with("If you do that:\n  The Best Man swings F1 to -")
     expect plain == opening + prompt + rest
   })
 }

@@ -62,7 +62,7 @@ fn Canvas.draw_bridge(edit self, now: Game, bridge: Bridge) {
   (top, side, bottom) = arms(now.spans.heading(bridge))
   var pivot = initials(now, :span(bridge))
   if pivot.is_empty() { pivot = "o" }
-  if now.locked == bridge { pivot = "({pivot})" }
+  if now.is_locked(bridge) { pivot = "({pivot})" }
 
   @center(x, y - 1, top)
   @center(x, y, "{side}{pivot}{side}")

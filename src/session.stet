@@ -63,7 +63,7 @@ fn ask(now: Game, edit input: io.Reader) -> Swing? {
     )
     line = try input.read_line()
     typed = command.parse(line, now) catch mistake {
-      Console.print(mistake.advice())
+      Console.print(mistake.advice(now))
       continue
     }
 
