@@ -97,7 +97,13 @@ pub fn routes(now: Game) -> List<Text> {
   })
 
   chart = Chart(now.spans, now.guests)
-  fleet = now.barges.group_by(berth => berth).map((berth, barges) => {
+  west_to_east = now.barges.sorted_by(berth => if berth is :above(bridge) {
+    Int(bridge.column)
+  } else {
+    town.bridge_columns
+  })
+
+  fleet = west_to_east.group_by(berth => berth).map((berth, barges) => {
     group = barges.size.with_noun("barge", "barges")
     match berth {
       :at_sea => "{group}: at sea"

@@ -35,7 +35,7 @@ test "barges that sail together are counted together" {
 
 test "the routes add up to the standing" {
   guests = [island(2, 1), span("D2"), island(2, 1), island(3, 2)]
-  now = Game(spans(:rising), guests, [above("A1"), above("A1"), above("C4"), :at_sea])
+  now = Game(spans(:rising), guests, [:at_sea, above("C4"), above("A1"), above("A1")])
   expect routes(now) == [
     "Bride and Vicar: 2 swings",
     "Groom on D2: the way is clear",
