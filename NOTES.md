@@ -9,6 +9,19 @@
 ## Rules that must always hold
 1. A bridge never carries foot traffic and lets a barge through at the same time.
 2. Every guest is always on exactly one island or span, and never jumps the water.
-3. Nobody may undo the swing just made.
+3. Nobody may undo the swing just made, or take back their own last swing.
 4. The computer takes any immediate win, and never cheats.
 5. The church bell ends the game, and nobody swings a bridge once it's over.
+
+## Other rules
+- The Best Man swings first, and nobody may pass.
+- A guest only takes a step that's nearer the church as the crow flies. So a rider stays aboard a street whose ends are both further away.
+- At a fork, a guest takes the route that needs fewer swings. If they are level, it's south before north, and then east before west.
+- A barge passes an open bridge in any direction but upstream, whether it lies `|` or `-`.
+- At a fork, a barge takes the route that needs fewer swings, then the straightest, and then the western one.
+- Any number of guests can share a place, and so can barges. Their route is then counted once.
+- On a barge's route, a street counts as one swing, and an open span with a rider as two.
+- Guests start on different islands at the edge of town, and barges above different bridges of the first row, which are all streets.
+- A town is only dealt if the party narrowly won a trial game in it. So a town's number always gives the same game, until the rules or the computer's play change.
+- A refused line, `try`, `routes`, `hint`, `map` and `help` cost no turn, and don't change the computer's play.
+- `quit` or the end of input leaves the game with no winner, and exits with 0. Nothing is saved.
