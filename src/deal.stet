@@ -1,5 +1,4 @@
 // Makes the town that a game starts in.
-import arrays
 import random { Rng }
 import ./channels { Berth }
 import ./computer
@@ -34,13 +33,22 @@ fn random_heading(bridge: Bridge, edit rng: Rng) -> Heading {
   if bridge.row > 0 and rng.chance(open_bridge_chance) { street.turned(:right) } else { street }
 }
 
+// Picks n of the choices, none of them twice.
+fn draw_lots<T: Plain, n>(choices: [T], edit rng: Rng) -> [T; n] {
+  require 0 < n <= choices.size
+
+  var drawn = [choices[0]; n]
+  for at, choice in rng.sample(choices, n) { drawn[at] = choice }
+  drawn
+}
+
 fn random_town(edit rng: Rng) -> Game {
   var spans = Spans.all(:rising)
   for bridge in town.bridges { spans.set(bridge, random_heading(bridge, edit rng)) }
 
-  guests = rng.sample(outskirts(), guest_count)
-  barges = rng.sample(river_berths(), barge_count)
-  Game(spans, arrays.filled_by(at => guests[at]), arrays.filled_by(at => barges[at]))
+  guests = draw_lots<Place, guest_count>(outskirts(), edit rng)
+  barges = draw_lots<Berth, barge_count>(river_berths(), edit rng)
+  Game(spans, guests, barges)
 }
 
 fn play_out(start: Game, edit rng: Rng) -> Game {
