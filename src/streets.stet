@@ -81,11 +81,55 @@ pub spec fn is_dry_step(spans: Spans, from: Place, to: Place) -> Bool {
   }
 }
 
+// How far east and south of the town's northwest corner a place is, in half blocks.
+spec fn map_position(place: Place) -> (Int, Int) {
+  match place {
+    :island(island) => (2 * island.column, 2 * island.row)
+    :span(bridge) => (2 * bridge.column + 1, 2 * bridge.row + 1)
+  }
+}
+
+// This is worked out apart from `remoteness`, so that a slip there breaks a claim.
+spec fn squared_distance_to_church(place: Place) -> Int {
+  (x, y) = map_position(place)
+  (church_x, church_y) = map_position(:island(church))
+  (x - church_x) * (x - church_x) + (y - church_y) * (y - church_y)
+}
+
+// Whether a guest may take this step: it's dry, and nearer the church as the crow flies.
+pub spec fn is_way_on(spans: Spans, from: Place, to: Place) -> Bool {
+  is_dry_step(spans, from, to) and squared_distance_to_church(to) < squared_distance_to_church(from)
+}
+
+// At a fork, it's fewer swings first, then south before north, and then east before west.
+spec fn is_better_way(spans: Spans, way: Place, other: Place) -> Bool {
+  swings_saved = swings_to_church(spans, other) - swings_to_church(spans, way)
+  (x, y) = map_position(way)
+  (other_x, other_y) = map_position(other)
+  if swings_saved != 0 {
+    swings_saved > 0
+  } else if y != other_y {
+    y > other_y
+  } else {
+    x > other_x
+  }
+}
+
 // Where a guest is after one step. At a fork they go the way that needs fewer swings, and with no
 // way nearer to the church they wait.
 pub fn walk(spans: Spans, from: Place) -> Place {
   claim result == from or is_dry_step(spans, from, result)
   claim result == from or result.remoteness() < from.remoteness()
+  claim result == from or is_way_on(spans, from, result)
+
+  // A guest who has a way on doesn't wait, and takes the best one.
+  claim every way: Place {
+    if is_way_on(spans, from, way) { result != from }
+  }
+
+  claim every way: Place {
+    if is_way_on(spans, from, way) and way != result { is_better_way(spans, result, way) }
+  }
 
   var best = from
   for corner in Corner.all {

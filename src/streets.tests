@@ -25,6 +25,19 @@ test "at a fork, a guest takes the way that needs fewer swings" {
   expect walk(spans(:upright, `B2/ B3\ C3/`), island(1, 2)) == span("B3")
 }
 
+test "at a level fork, a guest goes south before north, and east before west" {
+  (from, streets, taken, other) = each(
+    (island(1, 2), `B2/ B3\`, "B3", "B2"),
+    (island(5, 2), `E2\ E3/`, "E3", "E2"),
+    (island(3, 0), `C1/ D1\`, "D1", "C1"),
+    (island(3, 4), `C4\ D4/`, "D4", "C4"),
+  )
+  fork = spans(:upright, streets)
+  expect swings_to_church(fork, span(taken)) == swings_to_church(fork, span(other))
+  expect walk(fork, from) == span(taken)
+  expect walk(spans(:upright, "{streets} {taken}|"), from) == span(other)
+}
+
 test "from next door to the church, the only way is a ride" {
   expect swings_to_church(spans(:rising), island(2, 2)) == 2
   expect swings_to_church(spans(:flat), island(2, 2)) == 3
