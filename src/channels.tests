@@ -29,24 +29,51 @@ test "a street counts as one swing, and an open span with a rider as two" {
   expect Chart(spans(:flat), [span("A1")]).swings_to_sea(above("A1")) == 2
 }
 
-// A slow model, which adds up every route.
-fn cheapest_route(layout: Spans, guests: [Place], from: Berth) -> Int {
-  :above(entry) = from else return 0
-  var totals = List<Int>()
-  for exit in 0..bridge_columns {
-    var total = cheapest_route(layout, guests, berth_below(Bridge { ..entry, column: exit }))
-    for column in min(entry.column, exit)..=max(entry.column, exit) {
-      total += swings_to_clear(layout, guests, Bridge { ..entry, column })
-    }
+// A slow model, which tries every route. It's written from the rules, and calls nothing in
+// channels.stet, so that a slip there can't change both.
+data Waterways { layout: Spans, guests: [Place; 4] }
 
-    totals.push(total)
+fn Waterways.toll(self, bridge: Bridge) -> Int {
+  match @layout.heading(bridge) {
+    :rising | :falling => 1
+    :upright | :flat => if @guests.any(place => place == :span(bridge)) { 2 } else { 0 }
   }
-
-  totals.sorted()[0]
 }
 
-test "the chart has the cheapest of all routes" (layout: Spans, guests: [Place; 4], from: Berth) {
-  expect Chart(layout, guests).swings_to_sea(from) == cheapest_route(layout, guests, from)
+// The swings that it takes to clear a cross canal, from one bridge to the exit column.
+fn Waterways.crossing(self, entry: Bridge, exit: Column) -> Int {
+  town.bridges
+    .filter(bridge => bridge.row == entry.row)
+    .filter(bridge => min(entry.column, exit) <= bridge.column <= max(entry.column, exit))
+    .sum(bridge => @toll(bridge))
+}
+
+fn past(entry: Bridge, exit: Column) -> Berth {
+  if entry.row == bridge_rows - 1 { return :at_sea }
+  :above(Bridge { column: exit, row: entry.row + 1 })
+}
+
+const west_to_east: List<Column> = List.filled_by(bridge_columns, column => column)
+
+fn Waterways.cheapest_route(self, from: Berth) -> Int {
+  :above(entry) = from else return 0
+  west_to_east.map(exit => @crossing(entry, exit) + @cheapest_route(past(entry, exit))).sorted()[0]
+}
+
+fn Waterways.voyage(self, from: Berth) -> Berth {
+  :above(entry) = from else return from
+  exits = west_to_east
+    .filter(exit => @crossing(entry, exit) == 0)
+    .sorted_by(exit => (@cheapest_route(past(entry, exit)), (exit - entry.column).abs(), exit))
+  if exits.first() is some(exit) { @voyage(past(entry, exit)) } else { from }
+}
+
+test "the chart has the cheapest of all routes" (model: Waterways, from: Berth) {
+  expect Chart(model.layout, model.guests).swings_to_sea(from) == model.cheapest_route(from)
+}
+
+test "a barge sails as far as it can, by the best exit each time" (model: Waterways, from: Berth) {
+  expect sail(model.layout, model.guests, from) == model.voyage(from)
 }
 
 test "a barge gets to sea just when its route needs no swings" (
