@@ -19,6 +19,12 @@ fn swings_to_clear(spans: Spans, guests: [Place], bridge: Bridge) -> Int {
   if spans.heading(bridge).is_street { 1 } else if guests.has(:span(bridge)) { 2 } else { 0 }
 }
 
+// The berth that a barge comes to if it leaves a cross canal in the exit column.
+spec fn berth_past(entry: Bridge, exit: Column) -> Berth {
+  if entry.row == bridge_rows - 1 { return :at_sea }
+  :above(Bridge { column: exit, row: entry.row + 1 })
+}
+
 // The fewest swings to the sea from above each bridge, if nobody interfered.
 pub type Chart { swings: [[Int; bridge_columns]; bridge_rows] }
 
@@ -85,11 +91,30 @@ pub spec fn is_clear_passage(spans: Spans, guests: [Place], from: Berth, to: Ber
   }
 }
 
-// The column by which a barge leaves a cross canal, if it can. It prefers the route that needs the
-// fewest swings, then the straightest, and then the west.
+// Whether a barge can go no further: it's at sea, or the bridge ahead carries foot traffic.
+pub spec fn is_at_rest(spans: Spans, guests: [Place], berth: Berth) -> Bool {
+  :above(bridge) = berth else return true
+  not is_free_of_feet(spans, guests, bridge, bridge.column)
+}
+
+// At a fork, it's fewer swings first, then the straightest, and then the west.
+spec fn is_better_exit(chart: Chart, entry: Bridge, exit: Column, other: Column) -> Bool {
+  swings_saved =
+    chart.swings_to_sea(berth_past(entry, other)) - chart.swings_to_sea(berth_past(entry, exit))
+  detour_saved = (other - entry.column).abs() - (exit - entry.column).abs()
+  if swings_saved != 0 { return swings_saved > 0 }
+  if detour_saved != 0 { detour_saved > 0 } else { exit < other }
+}
+
+// The column by which a barge leaves a cross canal, if it can.
 fn choose_exit(spans: Spans, guests: [Place], entry: Bridge) -> Column? {
   claim if result is some(exit) { is_free_of_feet(spans, guests, entry, exit) }
   claim (result is none) == not is_free_of_feet(spans, guests, entry, entry.column)
+  claim every other: Column {
+    if result is some(exit) and other != exit and is_free_of_feet(spans, guests, entry, other) {
+      is_better_exit(Chart(spans, guests), entry, exit, other)
+    }
+  }
 
   if not can_cross(spans, guests, entry, entry.column) { return none }
 
@@ -110,7 +135,7 @@ fn Chart.exit_rank(self, entry: Bridge, exit: Column) -> (Int, Int) {
 // Where a barge comes to rest. It goes with the ebb, downstream or across, until it's stopped.
 pub fn sail(spans: Spans, guests: [Place], from: Berth) -> Berth {
   claim is_clear_passage(spans, guests, from, result)
-  claim if result is :above(bridge) { not is_free_of_feet(spans, guests, bridge, bridge.column) }
+  claim is_at_rest(spans, guests, result)
 
   :above(entry) = from else return from
   exit = choose_exit(spans, guests, entry) else return from

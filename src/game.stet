@@ -45,6 +45,9 @@ pub type Game {
 }
 
 pub fn Game.new(spans: Spans, guests: [Place; guest_count], barges: [Berth; barge_count]) -> Game {
+  // The Best Man swings first.
+  claim result.turn() == :party and result.swings_made == 0
+
   Game { spans, guests, barges }
 }
 
@@ -144,7 +147,31 @@ pub fn Game.after(self, swing: Swing) -> Game {
     channels.is_clear_passage(result.spans, @guests, @barges[at], result.barges[at])
   }
 
-  claim result.guests == @guests or result.barges == @barges
+  // Only the side that swung moves, and then it's the other's turn.
+  claim if @turn() is :party { result.barges == @barges } else { result.guests == @guests }
+  claim result.turn() != @turn()
+
+  // Each of that side goes where `walk` or `sail` takes them, over the bridges as they now lie.
+  claim every at in 0..guest_count {
+    if @turn() is :party { result.guests[at] == streets.walk(result.spans, @guests[at]) }
+  }
+
+  claim every at in 0..barge_count {
+    if @turn() is :barges {
+      result.barges[at] == channels.sail(result.spans, @guests, @barges[at])
+    }
+  }
+
+  // So none of them is left waiting with a way open.
+  claim every at in 0..guest_count {
+    if @turn() is :party and result.guests[at] == @guests[at] {
+      every way: Place { not streets.is_way_on(result.spans, @guests[at], way) }
+    }
+  }
+
+  claim every berth in result.barges {
+    if @turn() is :barges { channels.is_at_rest(result.spans, result.guests, berth) }
+  }
 
   // Every swing brings the bell nearer, and none comes after it.
   claim result.swings_made == @swings_made + 1 and result.swings_made <= 40

@@ -11,6 +11,14 @@ test "only the side that swung moves" {
   expect (second.guests[0], second.barges[0], second.round()) == (span("B1"), above("A2"), 2)
 }
 
+test "everyone on the side that swung moves, wherever the swing was" {
+  guests = [island(0, 0), island(1, 0), island(4, 3), span("C2")]
+  barges = [above("A3"), above("B4"), above("D1"), above("E2")]
+  start = Game(spans(:falling, "A3| B4- D1| E2-"), guests, barges)
+  expect dawdle(start, 1).guests == [span("A1"), span("B1"), span("D3"), island(3, 2)]
+  expect dawdle(start, 2).barges == [above("A4"), :at_sea, above("D2"), above("E3")]
+}
+
 test "the bridge just swung is locked for one turn, and no other is" (reply: Swing) {
   swung = endgame(spans(:rising), island(0, 0), above("A1")).after(left("C3"))
   expect swung.allows(reply) == (reply.bridge.name() != "C3")
