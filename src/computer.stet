@@ -1,6 +1,6 @@
 // The computer player. It looks a few swings ahead, and compares both sides' remaining routes.
 import random { Rng }
-import ./game { Game, Side, Swing, sum_once_each }
+import ./game { Game, Side, Swing, has_won, sum_once_each }
 import ./town
 
 // How many swings it looks ahead, and how many of its 48 swings it considers.
@@ -21,9 +21,13 @@ const beyond_any_score = 2 * win_score
 const all_swings: List<Swing> =
   town.bridges.flat_map(bridge => town.Spin.all.map(spin => Swing { bridge, spin }))
 
+proof fn is_listed(swing: Swing) { claim all_swings.has(swing) }
+
 fn allowed_swings(now: Game) -> List<Swing> {
   claim every swing: Swing { result.has(swing) == now.allows(swing) }
 
+  // Without this step, the search for a proof takes most of a minute.
+  prove every swing: Swing { all_swings.has(swing) } by { is_listed(swing) }
   all_swings.filter(swing => now.allows(swing))
 }
 
@@ -88,18 +92,6 @@ fn best_swing(now: Game, swings: [Swing], depth: Int) -> Swing {
   }
 
   best
-}
-
-// What it is to win, said apart from the code that decides it.
-spec fn has_won(end: Game, side: Side) -> Bool {
-  is_reunited = every place in end.guests { place == :island(town.church) }
-  are_at_sea = every berth in end.barges { berth is :at_sea }
-  has_rung = end.swings_made == 40 and not is_reunited and not are_at_sea
-  lead = end.swings_needed(:barges) - end.swings_needed(:party)
-  match side {
-    :party => is_reunited or (has_rung and lead > 0)
-    :barges => are_at_sea or (has_rung and lead < 0)
-  }
 }
 
 // Chooses a swing for the side whose turn it is.

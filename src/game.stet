@@ -45,8 +45,9 @@ pub type Game {
 }
 
 pub fn Game.new(spans: Spans, guests: [Place; guest_count], barges: [Berth; barge_count]) -> Game {
-  // The Best Man swings first.
+  // The Best Man swings first, and no bridge is locked.
   claim result.turn() == :party and result.swings_made == 0
+  claim result.last_swing is none and result.own_last_swing is none
 
   Game { spans, guests, barges }
 }
@@ -90,11 +91,39 @@ fn Game.is_reunited(self) -> Bool { @guests.all(place => place.is_church()) }
 
 fn Game.are_all_at_sea(self) -> Bool { @barges.all(berth => berth is :at_sea) }
 
+// What it is to be home and to win, said apart from the code that decides it.
+spec fn is_home(end: Game, side: Side) -> Bool {
+  match side {
+    :party => every place in end.guests { place == :island(town.church) }
+    :barges => every berth in end.barges { berth is :at_sea }
+  }
+}
+
+pub spec fn has_won(end: Game, side: Side) -> Bool {
+  has_rung = end.swings_made == 40 and not is_home(end, :party) and not is_home(end, :barges)
+  lead = end.swings_needed(:barges) - end.swings_needed(:party)
+  match side {
+    :party => is_home(end, :party) or (has_rung and lead > 0)
+    :barges => is_home(end, :barges) or (has_rung and lead < 0)
+  }
+}
+
 pub fn Game.is_over(self) -> Bool {
+  claim result == (is_home(self, :party) or is_home(self, :barges) or @swings_made == 40)
+
   @is_reunited() or @are_all_at_sea() or @swings_made == 2 * rounds_to_bell
 }
 
 pub fn Game.ending(self) -> Ending? {
+  claim (result is none) == not @is_over()
+
+  // It names the side that has won, and how. If both were home it would name the party, but no
+  // swing leads to that.
+  claim (result?.winner() == :party) == has_won(self, :party)
+  claim (result?.winner() == :barges) == (has_won(self, :barges) and not is_home(self, :party))
+  claim (result == :reunited) == is_home(self, :party)
+  claim (result == :all_at_sea) == (is_home(self, :barges) and not is_home(self, :party))
+
   if not @is_over() { return none }
   if @is_reunited() {
     :reunited
@@ -114,6 +143,17 @@ pub fn Game.is_taking_back(self, swing: Swing) -> Bool {
 }
 
 pub fn Game.allows(self, swing: Swing) -> Bool {
+  // Nobody swings a bridge once a side is home or the bell has rung.
+  claim if is_home(self, :party) or is_home(self, :barges) or @swings_made == 40 { not result }
+
+  // Until then, a swing is only refused for undoing one of the last two.
+  spec opposite = Swing { ..swing, spin: if swing.spin is :left { :right } else { :left } }
+  claim result
+    or @is_over()
+    or @last_swing == swing
+    or @last_swing == opposite
+    or @own_last_swing == opposite
+
   not (@is_over() or @is_locked(swing.bridge) or @is_taking_back(swing))
 }
 
@@ -172,6 +212,9 @@ pub fn Game.after(self, swing: Swing) -> Game {
   claim every berth in result.barges {
     if @turn() is :barges { channels.is_at_rest(result.spans, result.guests, berth) }
   }
+
+  // There's never a dead heat.
+  claim not (is_home(result, :party) and is_home(result, :barges))
 
   // Every swing brings the bell nearer, and none comes after it.
   claim result.swings_made == @swings_made + 1 and result.swings_made <= 40

@@ -52,6 +52,18 @@ test "the barges win when the last one reaches the sea" (swing: Swing) {
   expect not end.allows(swing)
 }
 
+test "one straggler keeps the game going, whichever it is" {
+  var guests = [Place.island(town.church); 4], barges = [Berth.at_sea; 4]
+  guests[each(0..4)] = span("C2")
+  barges[each(0..4)] = above("A4")
+  expect Game(spans(:rising), guests, barges).ending() is none
+}
+
+test "barges that reach the sea on the last swing beat the bell" {
+  last_turn = dawdle(endgame(spans(:rising), island(0, 0), above("A4")), 39)
+  expect last_turn.after(left("A4")).ending() == :all_at_sea
+}
+
 test "the bell rings after twenty rounds, and the shorter routes win" {
   (barge, ending) = each(("A2", Ending.bell(:party)), ("A3", :bell(none)), ("A4", :bell(:barges)))
   last_turn = dawdle(endgame(spans(:rising), island(2, 1), above(barge)), 39)
