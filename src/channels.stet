@@ -25,31 +25,118 @@ spec fn berth_past(entry: Bridge, exit: Column) -> Berth {
   :above(Bridge { column: exit, row: entry.row + 1 })
 }
 
+// A count of swings for each bridge in a row.
+type RowSwings = [Int; bridge_columns]
+
+fn row_tolls(spans: Spans, guests: [Place], row: Row) -> RowSwings {
+  claim every column in 0..bridge_columns {
+    bridge = Bridge { column, row }
+    result[column] == match spans.heading(bridge) {
+      :rising | :falling => 1
+      :upright | :flat => if guests.has(:span(bridge)) { 2 } else { 0 }
+    }
+  }
+
+  var tolls = [0; bridge_columns]
+  for column in 0..bridge_columns {
+    tolls[column] = swings_to_clear(spans, guests, Bridge { column, row })
+  }
+
+  tolls
+}
+
+// The swings to clear a cross canal from the entry to the exit, and then get to the sea from there.
+spec fn swings_by(tolls: RowSwings, below: RowSwings, entry: Column, exit: Column) -> Int {
+  tolls[min(entry, exit)..max(entry, exit) + 1].sum() + below[exit]
+}
+
+// Whether each count is that of some exit, and no other exit needs fewer swings.
+spec fn are_fewest(tolls: RowSwings, below: RowSwings, counts: RowSwings) -> Bool {
+  every entry in 0..bridge_columns {
+    is_some_route(tolls, below, entry, counts[entry])
+      and is_unbeaten(tolls, below, entry, counts[entry], bridge_columns)
+  }
+}
+
+spec fn is_some_route(tolls: RowSwings, below: RowSwings, entry: Column, count: Int) -> Bool {
+  any exit in 0..bridge_columns { count == swings_by(tolls, below, entry, exit) }
+}
+
+// Whether none of the first few exits, from the west, needs fewer swings than this.
+spec fn is_unbeaten(
+  tolls: RowSwings,
+  below: RowSwings,
+  entry: Column,
+  count: Int,
+  exits: Int,
+) -> Bool {
+  every exit in 0..min(exits, bridge_columns) { count <= swings_by(tolls, below, entry, exit) }
+}
+
+// The fewest swings to the sea from above a row, given its tolls and the fewest from below it.
+fn chart_row(tolls: RowSwings, below: RowSwings) -> RowSwings {
+  proved require every toll in tolls { toll >= 0 }
+  claim are_fewest(tolls, below, result)
+
+  var onward = below
+  for column in 0..bridge_columns { onward[column] += tolls[column] }
+
+  // It may be cheaper to go west along the cross canal first, or east.
+  for column in 1..bridge_columns {
+    invariant every at in column..bridge_columns { onward[at] == tolls[at] + below[at] }
+    invariant every at in 0..column { is_unbeaten(tolls, below, at, onward[at], at + 1) }
+    invariant every at in 0..column {
+      any exit in 0..at + 1 { onward[at] == swings_by(tolls, below, at, exit) }
+    }
+
+    onward[column] = min(onward[column], tolls[column] + onward[column - 1])
+  }
+
+  spec westward = onward
+  for column in reverse 0..bridge_columns - 1 {
+    invariant every at in 0..column { onward[at] == westward[at] }
+    invariant every at in column..bridge_columns {
+      is_unbeaten(tolls, below, at, onward[at], bridge_columns)
+    }
+
+    invariant every at in column..bridge_columns { is_some_route(tolls, below, at, onward[at]) }
+
+    onward[column] = min(onward[column], tolls[column] + onward[column + 1])
+  }
+
+  onward
+}
+
 // The fewest swings to the sea from above each bridge, if nobody interfered.
-pub type Chart { swings: [[Int; bridge_columns]; bridge_rows] }
+pub type Chart { swings: [RowSwings; bridge_rows] }
 
 pub fn Chart.new(spans: Spans, guests: [Place]) -> Chart {
+  // Row by row, from the sea upward, it has the cheapest of all routes.
+  claim every row in 0..bridge_rows {
+    are_fewest(
+      row_tolls(spans, guests, row),
+      counts_from(result.swings, row + 1),
+      result.swings[row],
+    )
+  }
+
   var swings = [[0; bridge_columns]; bridge_rows], onward = [0; bridge_columns]
   for row in reverse 0..bridge_rows {
-    var tolls = [0; bridge_columns]
-    for column in 0..bridge_columns {
-      tolls[column] = swings_to_clear(spans, guests, Bridge { column, row })
-      onward[column] += tolls[column]
+    invariant onward == counts_from(swings, row)
+    invariant every done in row..bridge_rows {
+      are_fewest(row_tolls(spans, guests, done), counts_from(swings, done + 1), swings[done])
     }
 
-    // It may be cheaper to go west along the cross canal first, or east.
-    for column in 1..bridge_columns {
-      onward[column] = min(onward[column], tolls[column] + onward[column - 1])
-    }
-
-    for column in reverse 0..bridge_columns - 1 {
-      onward[column] = min(onward[column], tolls[column] + onward[column + 1])
-    }
-
+    onward = chart_row(row_tolls(spans, guests, row), onward)
     swings[row] = onward
   }
 
   Chart { swings }
+}
+
+// Beyond the last row is the sea, where a barge needs no more swings.
+spec fn counts_from(swings: [RowSwings; bridge_rows], row: Int) -> RowSwings {
+  if 0 <= row < bridge_rows { swings[row] } else { [0; bridge_columns] }
 }
 
 pub fn Chart.swings_to_sea(self, from: Berth) -> Int {
