@@ -120,11 +120,17 @@ pub fn Chart.new(spans: Spans, guests: [Place]) -> Chart {
     )
   }
 
+  claim every from: Berth { 0 <= result.swings_to_sea(from) <= 2 * from.rows_to_sea() }
+
   var swings = [[0; bridge_columns]; bridge_rows], onward = [0; bridge_columns]
   for row in reverse 0..bridge_rows {
     invariant onward == counts_from(swings, row)
     invariant every done in row..bridge_rows {
       are_fewest(row_tolls(spans, guests, done), counts_from(swings, done + 1), swings[done])
+    }
+
+    invariant every done in row..bridge_rows {
+      every count in swings[done] { 0 <= count <= 2 * (bridge_rows - done) }
     }
 
     onward = chart_row(row_tolls(spans, guests, row), onward)
@@ -221,6 +227,7 @@ fn Chart.exit_rank(self, entry: Bridge, exit: Column) -> (Int, Int) {
 
 // Where a barge comes to rest. It goes with the ebb, downstream or across, until it's stopped.
 pub fn sail(spans: Spans, guests: [Place], from: Berth) -> Berth {
+  decreases from.rows_to_sea()
   claim is_clear_passage(spans, guests, from, result)
   claim is_at_rest(spans, guests, result)
 

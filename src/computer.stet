@@ -1,6 +1,6 @@
 // The computer player. It looks a few swings ahead, and compares both sides' remaining routes.
 import random { Rng }
-import ./game { Game, Side, Swing, has_won, sum_once_each }
+import ./game { Game, Side, Swing, has_won, is_home, sum_once_each }
 import ./town
 
 // How many swings it looks ahead, and how many of its 48 swings it considers.
@@ -15,7 +15,8 @@ const swing_weight = 4
 const step_weight = 1
 const row_weight = 3
 
-const win_score = 10_000  // more than any routes add up to
+const longest_route = 184  // four guests, who each need 10 swings and 6 steps
+const win_score = 10_000
 const beyond_any_score = 2 * win_score
 
 const all_swings: List<Swing> =
@@ -36,6 +37,9 @@ fn wins_at_once(now: Game, swing: Swing) -> Bool {
 }
 
 fn route_length(now: Game, side: Side) -> Int {
+  claim 0 <= result <= longest_route
+  claim if is_home(now, side) { result == 0 }
+
   ground = match side {
     :party => step_weight * sum_once_each(now.guests, place => place.steps_to_church())
     :barges => row_weight * sum_once_each(now.barges, berth => berth.rows_to_sea())
@@ -46,10 +50,36 @@ fn route_length(now: Game, side: Side) -> Int {
 
 // How well the game stands for the side whose turn it is. A sooner win is worth more.
 fn score(now: Game) -> Int {
+  claim terminates
+  claim never panics except ["deep recursion"]
+  claim -beyond_any_score < result < beyond_any_score
+
+  // No lead in the routes is as good as a win, or as bad as a loss.
+  claim (result > longest_route) == (now.ending()?.winner() == now.turn())
+  claim (result < -longest_route) == (now.ending()?.winner() == now.turn().opponent())
+
+  // A win loses 100 for each swing made. Before the bell, the routes can only add to it.
+  claim if now.ending()?.winner() is not none {
+    bonus = result.abs() - (win_score - 100 * now.swings_made)
+    bonus <= longest_route and (bonus >= 0 or now.swings_made == 40)
+  }
+
   lead = route_length(now, now.turn().opponent()) - route_length(now, now.turn())
   winner = now.ending()?.winner() else return lead
   prize = win_score - 100 * now.swings_made
   if winner == now.turn() { lead + prize } else { lead - prize }
+}
+
+// However the routes stand, a win is worth more if it comes at least a round sooner. For the loser,
+// it's the other way around.
+pub proof fn a_sooner_win_is_worth_more(sooner: Game, later: Game, winner: Side) {
+  require sooner.ending()?.winner() == winner, later.ending()?.winner() == winner
+  require sooner.swings_made + 2 <= later.swings_made
+  claim worth_to(winner, sooner) > worth_to(winner, later)
+}
+
+spec fn worth_to(side: Side, now: Game) -> Int {
+  if now.turn() == side { score(now) } else { -score(now) }
 }
 
 // The games that one swing can lead to. A deeper search is quicker if it tries the best first.

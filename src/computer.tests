@@ -41,6 +41,25 @@ test "it shuts a channel that the last barge is about to run" {
   expect not allowed_swings(blocked).any(swing => wins_at_once(blocked, swing))
 }
 
+test "a score weighs both sides' swings and the ground that they have left" {
+  guests = [island(2, 1), island(1, 0), island(2, 1), island(3, 2)]
+  now = Game(spans(:rising), guests, [above("A1"), above("A1"), above("C4"), :at_sea])
+  party = 4 * (2 + 4) + (2 + 4)
+  barges = 4 * (4 + 1) + 3 * (4 + 1)
+  expect score(now) == barges - party
+  expect score(dawdle(now, 1)) == party - barges
+}
+
+test "a sooner win is worth more" {
+  start = endgame(spans(:rising, "C2|"), span("C2"), above("A4"))
+  (wait, win) = each((0, left("C2")), (36, left("C2")), (1, left("A4")), (37, left("A4")))
+
+  // After a winning swing it's the loser's turn, so these scores are the loser's.
+  sooner = score(dawdle(start, wait).after(win))
+  later = score(dawdle(start, wait + 2).after(win))
+  expect sooner < later < -longest_route
+}
+
 // A slow model, with no pruning and no ordering.
 fn minimax(now: Game, depth: Int) -> Int {
   if depth == 0 or now.is_over() { return score(now) }

@@ -62,6 +62,8 @@ pub fn Game.round(self) -> Int { @swings_made / 2 + 1 }
 
 // The swings that a side's remaining routes need. Those who are in one place share one route.
 pub fn Game.swings_needed(self, side: Side) -> Int {
+  claim 0 <= result <= 40
+
   match side {
     :party => sum_once_each(@guests, place => streets.swings_to_church(@spans, place))
     :barges => {
@@ -92,7 +94,7 @@ fn Game.is_reunited(self) -> Bool { @guests.all(place => place.is_church()) }
 fn Game.are_all_at_sea(self) -> Bool { @barges.all(berth => berth is :at_sea) }
 
 // What it is to be home and to win, said apart from the code that decides it.
-spec fn is_home(end: Game, side: Side) -> Bool {
+pub spec fn is_home(end: Game, side: Side) -> Bool {
   match side {
     :party => every place in end.guests { place == :island(town.church) }
     :barges => every berth in end.barges { berth is :at_sea }
@@ -161,6 +163,8 @@ pub fn Game.allows(self, swing: Swing) -> Bool {
 pub fn Game.after(self, swing: Swing) -> Game {
   require @allows(swing)
   proved require @allows(swing)
+  claim terminates
+  claim never panics except ["deep recursion"]
 
   // The bridge changes between street and channel, no other moves, and it can't be swung next.
   claim result.spans.heading(swing.bridge).is_street != @spans.heading(swing.bridge).is_street

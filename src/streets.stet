@@ -44,10 +44,29 @@ fn step_by(from: Place, corner: Corner) -> Step? {
 }
 
 // The fewest swings that would get a guest to the church, if nobody interfered.
-pub fn swings_to_church(spans: Spans, from: Place) -> Int { swings_onward(spans, from, none) }
+pub fn swings_to_church(spans: Spans, from: Place) -> Int {
+  claim 0 <= result <= 10
+
+  swings_onward(spans, from, none)
+}
+
+// Whether some route onward goes straight over a bridge, and so needs no swing to step off it.
+spec fn has_straight_crossing(from: Place, boarded_at: Heading?) -> Bool {
+  (east, south) = from.offset()
+  match from.steps_to_church() {
+    0 => false
+    1 => boarded_at == if east == south { Heading.falling } else { Heading.rising }
+    2 => east != 0 and south != 0
+    else => true
+  }
+}
 
 // `boarded_at` is how the span underfoot will lie, if the route has just stepped onto it.
 fn swings_onward(spans: Spans, from: Place, boarded_at: Heading?) -> Int {
+  decreases from.remoteness()
+  claim 0 <= result <= 2 * from.steps_to_church()
+  claim if has_straight_crossing(from, boarded_at) { result <= 2 * (from.steps_to_church() - 1) }
+
   if from.is_church() { return 0 }
 
   var fewest: Int? = none
