@@ -26,6 +26,7 @@ proof fn is_listed(swing: Swing) { claim all_swings.has(swing) }
 
 fn allowed_swings(now: Game) -> List<Swing> {
   claim every swing: Swing { result.has(swing) == now.allows(swing) }
+  claim result.size <= 48
 
   // Without this step, the search for a proof takes most of a minute.
   prove every swing: Swing { all_swings.has(swing) } by { is_listed(swing) }
@@ -84,18 +85,56 @@ spec fn worth_to(side: Side, now: Game) -> Int {
 
 // The games that one swing can lead to. A deeper search is quicker if it tries the best first.
 fn sequels(now: Game, is_best_first: Bool) -> List<Game> {
+  claim every swing: Swing {
+    if now.allows(swing) { result.has(now.after(swing)) }
+  }
+
+  claim every next in result {
+    any swing: Swing { now.allows(swing) and next == now.after(swing) }
+  }
+
   var games = allowed_swings(now).map(swing => now.after(swing))
   if is_best_first { games.sort_by_int(next => score(next)) }
   games
 }
 
+// Whether the side whose turn it is can be sure of this score or more after `depth` swings,
+// whatever the other does. One side's score is minus the other's, so it needs a swing after which
+// the other can't be sure of more than -target.
+spec fn can_secure(now: Game, depth: Int, target: Int) -> Bool {
+  decreases max(depth, 0)
+
+  if depth <= 0 or now.is_over() { return score(now) >= target }
+  any swing: Swing {
+    now.allows(swing) and not can_secure(now.after(swing), depth - 1, 1 - target)
+  }
+}
+
+// Whether it can be sure of that score if it starts with this swing.
+spec fn secures(now: Game, swing: Swing, depth: Int, target: Int) -> Bool {
+  now.allows(swing) and not can_secure(now.after(swing), depth - 1, 1 - target)
+}
+
 // The score after `depth` more swings of best play, held between the floor and the ceiling.
 // This is negamax with alpha-beta pruning.
 fn search(now: Game, depth: Int, floor: Int, ceiling: Int) -> Int {
+  proved require depth >= 0 and -beyond_any_score <= floor < ceiling <= beyond_any_score
+  claim floor <= result <= ceiling
+  claim every target in floor + 1..ceiling + 1 {
+    can_secure(now, depth, target) == (target <= result)
+  }
+
   if depth == 0 or now.is_over() { return score(now).clamp(floor, ceiling) }
 
   var best = floor
-  for next in sequels(now, is_best_first: depth > 1) {
+  games = sequels(now, is_best_first: depth > 1)
+  for at, next in games {
+    invariant floor <= best < ceiling
+    invariant every target in floor + 1..best + 1 { can_secure(now, depth, target) }
+    invariant every tried in games[..at] {
+      every target in best + 1..ceiling + 1 { can_secure(tried, depth - 1, 1 - target) }
+    }
+
     best = -search(next, depth - 1, -ceiling, -best)
     if best == ceiling { break }
   }
@@ -103,19 +142,78 @@ fn search(now: Game, depth: Int, floor: Int, ceiling: Int) -> Int {
   best
 }
 
+// Whether a swing secures every score that the other does.
+spec fn is_as_good(now: Game, swing: Swing, other: Swing, depth: Int) -> Bool {
+  every target in 1 - beyond_any_score..beyond_any_score {
+    if secures(now, other, depth, target) { secures(now, swing, depth, target) }
+  }
+}
+
+proof fn less_is_secure_too(now: Game, depth: Int, less: Int, more: Int) {
+  decreases max(depth, 0)
+  require less <= more
+  claim if can_secure(now, depth, more) { can_secure(now, depth, less) }
+
+  if depth <= 0 or now.is_over() { return }
+  prove every swing: Swing {
+    if secures(now, swing, depth, more) { secures(now, swing, depth, less) }
+  } by {
+    less_is_secure_too(now.after(swing), depth - 1, 1 - more, 1 - less)
+  }
+}
+
+proof fn scores_are_bounded(now: Game, depth: Int) {
+  decreases max(depth, 0)
+  claim can_secure(now, depth, 1 - beyond_any_score)
+  claim not can_secure(now, depth, beyond_any_score)
+
+  if depth <= 0 or now.is_over() { return }
+  game.some_swing_is_allowed(now)
+  prove every swing: Swing {
+    if now.allows(swing) {
+      can_secure(now.after(swing), depth - 1, 1 - beyond_any_score)
+        and not can_secure(now.after(swing), depth - 1, beyond_any_score)
+    }
+  } by {
+    scores_are_bounded(now.after(swing), depth - 1)
+  }
+}
+
 // The best of these swings. Among equals, it's the one that does the most good straight away.
 fn best_swing(now: Game, swings: [Swing], depth: Int) -> Swing {
   require not swings.is_empty()
   proved require every swing in swings { now.allows(swing) }
+  proved require depth >= 1
   claim now.allows(result)
+  claim every swing in swings { is_as_good(now, result, swing, depth) }
 
   var ranked = swings.map(swing => (swing, now.after(swing)))
   ranked.sort_by_int(((_, next)) => score(next))
 
   var best = ranked[0].0, best_score = -beyond_any_score
-  for (swing, next) in ranked {
+  for at, (swing, next) in ranked {
+    invariant -beyond_any_score <= best_score < beyond_any_score and now.allows(best)
+    invariant every target in 1 - beyond_any_score..best_score + 1 {
+      secures(now, best, depth, target)
+    }
+
+    invariant every tried in ranked[..at] {
+      every target in best_score + 1..beyond_any_score + 1 {
+        can_secure(tried.1, depth - 1, 1 - target)
+      }
+    }
+
+    proof scores_are_bounded(next, depth - 1)
     found = -search(next, depth - 1, -beyond_any_score, -best_score)
+    prove now.allows(swing) and next == now.after(swing)
     if found > best_score {
+      prove not can_secure(next, depth - 1, 1 - found)
+      prove every target in 1 - beyond_any_score..found + 1 {
+        not can_secure(next, depth - 1, 1 - target)
+      } by {
+        less_is_secure_too(next, depth - 1, 1 - found, 1 - target)
+      }
+
       best = swing
       best_score = found
     }
@@ -132,6 +230,11 @@ pub fn choose(now: Game, level: Level, edit rng: Rng) -> Swing {
     if now.allows(swing) and has_won(now.after(swing), now.turn()) {
       has_won(now.after(result), now.turn())
     }
+  }
+
+  // Otherwise, normal picks a swing that's best two swings ahead, and hard four.
+  claim level is :easy or has_won(now.after(result), now.turn()) or every other: Swing {
+    is_as_good(now, result, other, if level is :hard { 4 } else { 2 })
   }
 
   var swings = allowed_swings(now)

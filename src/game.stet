@@ -256,3 +256,13 @@ pub proof fn no_swing_is_taken_back(game: Game, swing: Swing, reply: Swing, next
   claim game.after(swing).after(reply).after(next).spans.heading(swing.bridge)
     != game.spans.heading(swing.bridge)
 }
+
+// Nobody may pass, so nobody may be left without a swing. At most two bridges are ever barred.
+pub proof fn some_swing_is_allowed(game: Game) {
+  require not game.is_over()
+  claim any swing: Swing { game.allows(swing) }
+
+  prove game.allows(Swing { bridge: Bridge { column: 0, row: 0 }, spin: :left })
+    or game.allows(Swing { bridge: Bridge { column: 1, row: 0 }, spin: :left })
+    or game.allows(Swing { bridge: Bridge { column: 2, row: 0 }, spin: :left })
+}
