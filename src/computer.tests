@@ -1,5 +1,5 @@
 import ./channels { Berth }
-import ./fixtures { above, dawdle, endgame, island, left, right, span, spans }
+import ./fixtures { above, dawdle, endgame, island, left, midgame, right, span, spans }
 import ./streets { Place }
 
 fn reply(now: Game, level: Level, seed: Int = 1) -> Game {
@@ -73,4 +73,41 @@ test "pruning doesn't change the score" (
 ) {
   now = Game(layout, guests, barges)
   expect search(now, 2, -beyond_any_score, beyond_any_score) == minimax(now, 2)
+}
+
+// The swings that the slow model likes best, and of those, the ones that do the most good at once.
+fn best_by_model(now: Game, swings: [Swing], depth: Int) -> List<Swing> {
+  by_rank =
+    swings.group_by(swing => (minimax(now.after(swing), depth - 1), score(now.after(swing))))
+  by_rank[by_rank.keys().sorted()[0]]
+}
+
+test "the swing that it picks is one that the slow model likes best" (now: Game) {
+  if now.is_over() { return }
+  swings = allowed_swings(now)
+  for depth in [1, 2] {
+    expect best_by_model(now, swings, depth).has(best_swing(now, swings, depth))
+  }
+}
+
+// The model takes too long to try every first swing at this depth, so it judges each depth's pick.
+test "four swings ahead, it finds a better swing than any shorter look does" {
+  set_time_limit(120s)
+  now = midgame()
+  swings = allowed_swings(now)
+  found = search(now, 4, -beyond_any_score, beyond_any_score)
+  expect found == -minimax(now.after(best_swing(now, swings, 4)), 3)
+  for pick in Set.of([1, 2, 3].map(depth => best_swing(now, swings, depth))) {
+    expect found > -minimax(now.after(pick), 3)
+  }
+}
+
+test "hard sees what normal misses, and easy overlooks some swings altogether" {
+  now = midgame()
+  expect reply(now, :hard).is_locked(fixtures.bridge("A2"))
+
+  seeds = List.filled_by(20, seed => seed)
+  obvious = fixtures.bridge("D4")
+  expect seeds.all(seed => reply(now, :normal, seed).is_locked(obvious))
+  expect 0 < seeds.count(seed => reply(now, :easy, seed).is_locked(obvious)) < seeds.size
 }
