@@ -20,6 +20,12 @@ Options is cli.Cli {
 }
 
 fn main() -> u8 {
+  claim before session.play(_, humans, level, _) {
+    any cli.read<Options>(_, _, _, _, _) returned asked {
+      humans == asked.play and level == asked.level
+    }
+  }
+
   options = cli.read<Options>("wedding") catch e { return cli.report(e) }
   number = options.town else u64(Random.below(random_towns))
   Console.print("SWING BRIDGE WEDDING, town {number}")

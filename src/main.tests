@@ -87,6 +87,15 @@ test "the computer plays itself to the end, the same way each time" with scenari
   })
 }
 
+test "each level plays a game of its own, and the usual level is normal" with scenarios {
+  set_time_limit(120s)
+  with_game(() => {
+    games = Level.all.map(level => output("--play neither --level {level.name}"))
+    expect Set.of(games).size == 3
+    expect output("--play neither") == games[Int(Level.normal)]
+  })
+}
+
 test "a wrong option is refused" with scenarios {
   with_game(() => {
     for options in ["--play vicar", "--level 3", "--town -1", "--town x"] {

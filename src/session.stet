@@ -36,6 +36,7 @@ fn show(now: Game) {
 
 fn preview(now: Game, swing: Swing) {
   proved require now.allows(swing)
+  claim before report.standing(shown) { shown == now.after(swing) }
 
   next = now.after(swing)
   Console.print("If you do that:")
@@ -80,6 +81,11 @@ fn ask(now: Game, edit input: io.Reader) -> Swing? {
 }
 
 pub fn play(start: Game, humans: Humans, level: Level, edit rng: Rng) {
+  // The computer plays at the level that was asked for. On a person's turn it only gives hints.
+  claim before computer.choose(position, strength, _) {
+    strength == if is_human(humans, position.turn()) { Level.hard } else { level }
+  }
+
   for line in legend { Console.print(line) }
 
   var now = start, input = io.stdin()
