@@ -119,6 +119,7 @@ spec fn secures(now: Game, swing: Swing, depth: Int, target: Int) -> Bool {
 // This is negamax with alpha-beta pruning.
 fn search(now: Game, depth: Int, floor: Int, ceiling: Int) -> Int {
   proved require depth >= 0 and -beyond_any_score <= floor < ceiling <= beyond_any_score
+  decreases depth
   claim floor <= result <= ceiling
   claim every target in floor + 1..ceiling + 1 {
     can_secure(now, depth, target) == (target <= result)
@@ -184,6 +185,7 @@ fn best_swing(now: Game, swings: [Swing], depth: Int) -> Swing {
   require not swings.is_empty()
   proved require every swing in swings { now.allows(swing) }
   proved require depth >= 1
+  claim terminates
   claim now.allows(result)
   claim every swing in swings { is_as_good(now, result, swing, depth) }
 
@@ -225,6 +227,8 @@ fn best_swing(now: Game, swings: [Swing], depth: Int) -> Swing {
 // Chooses a swing for the side whose turn it is.
 pub fn choose(now: Game, level: Level, edit rng: Rng) -> Swing {
   require not now.is_over()
+  proved require not now.is_over()
+  claim never panics except ["deep recursion"]
   claim now.allows(result)
   claim every swing: Swing {
     if now.allows(swing) and has_won(now.after(swing), now.turn()) {

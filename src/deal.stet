@@ -64,6 +64,10 @@ fn is_narrow_win_for_party(end: Game) -> Bool {
 // Most random towns favor the barges. So this deals until the computer, playing itself, just gets
 // the party home first. When such towns are played again, each side wins about half of the games.
 pub fn even_town(edit rng: Rng) -> Game {
+  claim any play_out(tried, _) returned end {
+    tried == result and game.is_home(end, :party) and end.swings_needed(:barges) <= 2
+  }
+
   loop {
     start = random_town(edit rng)
     if is_narrow_win_for_party(play_out(start, edit rng)) { return start }

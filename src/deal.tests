@@ -11,6 +11,7 @@ test "guests start apart and away from the church, and barges behind shut bridge
   for place in start.guests {
     expect start.guests.count(other => other == place) == 1
     expect place is :island(_) and place.steps_to_church() >= 4
+    expect place is :island(island) and (island.column is 0 | 6 or island.row is 0 | 4)
   }
 
   for berth in start.barges {
