@@ -199,21 +199,32 @@ spec fn is_better_exit(chart: Chart, entry: Bridge, exit: Column, other: Column)
   if detour_saved != 0 { detour_saved > 0 } else { exit < other }
 }
 
+spec fn is_best_exit(spans: Spans, guests: [Place], entry: Bridge, exit: Column) -> Bool {
+  is_free_of_feet(spans, guests, entry, exit) and every other: Column {
+    if other != exit and is_free_of_feet(spans, guests, entry, other) {
+      is_better_exit(Chart(spans, guests), entry, exit, other)
+    }
+  }
+}
+
 // The column by which a barge leaves a cross canal, if it can.
 fn choose_exit(spans: Spans, guests: [Place], entry: Bridge) -> Column? {
   claim if result is some(exit) { is_free_of_feet(spans, guests, entry, exit) }
   claim (result is none) == not is_free_of_feet(spans, guests, entry, entry.column)
-  claim every other: Column {
-    if result is some(exit) and other != exit and is_free_of_feet(spans, guests, entry, other) {
-      is_better_exit(Chart(spans, guests), entry, exit, other)
-    }
-  }
+  claim if result is some(exit) { is_best_exit(spans, guests, entry, exit) }
 
   if not can_cross(spans, guests, entry, entry.column) { return none }
 
   chart = Chart(spans, guests)
   var best = entry.column
   for exit in 0..bridge_columns {
+    invariant best == entry.column or best < exit
+    invariant every other in 0..exit {
+      if other != best and is_free_of_feet(spans, guests, entry, other) {
+        is_better_exit(chart, entry, best, other)
+      }
+    }
+
     is_better = chart.exit_rank(entry, exit) < chart.exit_rank(entry, best)
     if is_better and can_cross(spans, guests, entry, exit) { best = exit }
   }
@@ -225,11 +236,24 @@ fn Chart.exit_rank(self, entry: Bridge, exit: Column) -> (Int, Int) {
   (@swings_to_sea(berth_below(Bridge { ..entry, column: exit })), (exit - entry.column).abs())
 }
 
+// Whether a barge gets from one berth to the other by taking the best open exit at every fork.
+spec fn is_best_voyage(spans: Spans, guests: [Place], from: Berth, to: Berth) -> Bool {
+  decreases from.rows_to_sea()
+
+  if from == to { return true }
+  :above(entry) = from else return false
+  any exit in 0..bridge_columns {
+    is_best_exit(spans, guests, entry, exit)
+      and is_best_voyage(spans, guests, berth_past(entry, exit), to)
+  }
+}
+
 // Where a barge comes to rest. It goes with the ebb, downstream or across, until it's stopped.
 pub fn sail(spans: Spans, guests: [Place], from: Berth) -> Berth {
   decreases from.rows_to_sea()
   claim is_clear_passage(spans, guests, from, result)
   claim is_at_rest(spans, guests, result)
+  claim is_best_voyage(spans, guests, from, result)
 
   :above(entry) = from else return from
   exit = choose_exit(spans, guests, entry) else return from

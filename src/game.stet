@@ -63,6 +63,14 @@ pub fn Game.round(self) -> Int { @swings_made / 2 + 1 }
 // The swings that a side's remaining routes need. Those who are in one place share one route.
 pub fn Game.swings_needed(self, side: Side) -> Int {
   claim 0 <= result <= 40
+  claim result == match side {
+    :party => range_list(0, guest_count).sum(at => {
+      if is_repeat(@guests, at) { 0 } else { streets.swings_to_church(@spans, @guests[at]) }
+    })
+    :barges => range_list(0, barge_count).sum(at => {
+      if is_repeat(@barges, at) { 0 } else { Chart(@spans, @guests).swings_to_sea(@barges[at]) }
+    })
+  }
 
   match side {
     :party => sum_once_each(@guests, place => streets.swings_to_church(@spans, place))
@@ -71,6 +79,12 @@ pub fn Game.swings_needed(self, side: Side) -> Int {
       sum_once_each(@barges, berth => chart.swings_to_sea(berth))
     }
   }
+}
+
+spec fn is_repeat<T: Exact + Equal>(items: [T], at: Int) -> Bool {
+  require 0 <= at < items.size
+
+  any earlier in 0..at { items[earlier] == items[at] }
 }
 
 // Adds up a measure of the items, leaving out any repeats.
