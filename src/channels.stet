@@ -83,6 +83,7 @@ fn chart_row(tolls: RowSwings, below: RowSwings) -> RowSwings {
 
   // It may be cheaper to go west along the cross canal first, or east.
   for column in 1..bridge_columns {
+    // The columns still to do only go straight on. The rest have their best exit that isn't east.
     invariant every at in column..bridge_columns { onward[at] == tolls[at] + below[at] }
     invariant every at in 0..column { is_unbeaten(tolls, below, at, onward[at], at + 1) }
     invariant every at in 0..column {
@@ -94,6 +95,7 @@ fn chart_row(tolls: RowSwings, below: RowSwings) -> RowSwings {
 
   spec westward = onward
   for column in reverse 0..bridge_columns - 1 {
+    // The columns that are done now have their best exit of all.
     invariant every at in 0..column { onward[at] == westward[at] }
     invariant every at in column..bridge_columns {
       is_unbeaten(tolls, below, at, onward[at], bridge_columns)
@@ -125,6 +127,8 @@ pub fn Chart.new(spans: Spans, guests: [Place]) -> Chart {
   var swings = [[0; bridge_columns]; bridge_rows], onward = [0; bridge_columns]
   for row in reverse 0..bridge_rows {
     invariant onward == counts_from(swings, row)
+
+    // The rows downstream are already right.
     invariant every done in row..bridge_rows {
       are_fewest(row_tolls(spans, guests, done), counts_from(swings, done + 1), swings[done])
     }

@@ -22,14 +22,12 @@ const beyond_any_score = 2 * win_score
 const all_swings: List<Swing> =
   town.bridges.flat_map(bridge => town.Spin.all.map(spin => Swing { bridge, spin }))
 
-proof fn is_listed(swing: Swing) { claim all_swings.has(swing) }
-
 fn allowed_swings(now: Game) -> List<Swing> {
   claim every swing: Swing { result.has(swing) == now.allows(swing) }
   claim result.size <= 48
 
   // Without this step, the search for a proof takes most of a minute.
-  prove every swing: Swing { all_swings.has(swing) } by { is_listed(swing) }
+  prove every swing: Swing { all_swings.has(swing) }
   all_swings.filter(swing => now.allows(swing))
 }
 
@@ -150,6 +148,7 @@ spec fn is_as_good(now: Game, swing: Swing, other: Swing, depth: Int) -> Bool {
   }
 }
 
+// A side that can secure a score can secure any lower one.
 proof fn less_is_secure_too(now: Game, depth: Int, less: Int, more: Int) {
   decreases max(depth, 0)
   require less <= more
@@ -163,6 +162,7 @@ proof fn less_is_secure_too(now: Game, depth: Int, less: Int, more: Int) {
   }
 }
 
+// This is why the first swing that `best_swing` tries beats the score that it starts from.
 proof fn scores_are_bounded(now: Game, depth: Int) {
   decreases max(depth, 0)
   claim can_secure(now, depth, 1 - beyond_any_score)
@@ -207,9 +207,7 @@ fn best_swing(now: Game, swings: [Swing], depth: Int) -> Swing {
 
     proof scores_are_bounded(next, depth - 1)
     found = -search(next, depth - 1, -beyond_any_score, -best_score)
-    prove now.allows(swing) and next == now.after(swing)
     if found > best_score {
-      prove not can_secure(next, depth - 1, 1 - found)
       prove every target in 1 - beyond_any_score..found + 1 {
         not can_secure(next, depth - 1, 1 - target)
       } by {
