@@ -23,5 +23,7 @@
 - On a barge's route, a street counts as one swing, and an open span with a rider as two.
 - Guests start on different islands at the edge of town, and barges above different bridges of the first row, which are all streets.
 - A town is only dealt if the party narrowly won a trial game in it. So a town's number always gives the same game, until the rules or the computer's play change.
+- Easy looks one swing ahead, at 12 swings picked at random. Normal looks two ahead at all of them, and hard four. Each would rather win sooner, and lose later.
+- A hint is what hard would play, whatever the computer's level.
 - A refused line, `try`, `routes`, `hint`, `map` and `help` cost no turn, and don't change the computer's play.
 - `quit` or the end of input leaves the game with no winner, and exits with 0. Nothing is saved.

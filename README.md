@@ -50,20 +50,60 @@ Swing a bridge by typing `c2 left` or `c2 right`, or the shape that you want, as
 
 For every position and every allowed swing:
 
+**Bridges and turns**
+
+- A swing changes one bridge between street and channel. The reply can't move that bridge, and the
+  swing after that can't put it back. Until the game ends, no other swing is refused, so there's
+  always one to make.
+- The Best Man swings first, the sides take turns, and only the side that swung moves.
+
+**Guests and barges**
+
 - A barge only passes bridges that are open and have nobody on them, and a guest only steps on or
   off a bridge while it's a street.
 - Each guest is on exactly one island or span, which their type ensures. In a turn they stay there,
   or step between a span and an island that it rests on.
-- A swing changes one bridge between street and channel. The reply can't move that bridge, and the
-  swing after that can't put it back.
-- The computer only picks allowed swings. At every level, if any swing wins at once, it picks one
-  that does. That includes a win at the bell, going by the routes as the program counts them.
-- A game has at most 40 swings.
+- On their side's turn, every guest who can step nearer the church does, the others stay put, and
+  every barge sails until it's stopped. At a fork, each goes the way that NOTES.md says.
+- The chart of the barges' routes has the fewest swings to the sea from above each bridge. A side's
+  total counts the route from each place once.
+
+**The ending**
+
+- The game is over exactly when a side is home or 40 swings have been made, and then no swing is
+  allowed. No swing brings both sides home.
+- The winner is the side that's home, or else the side whose routes need fewer swings. If they are
+  level, it's a draw.
+
+**The computer**
+
+- It only picks allowed swings. At every level, if any swing wins at once, it picks one that does.
+- Otherwise no allowed swing scores better than its pick against best play, looking two swings
+  ahead on normal and four on hard.
+- Its score puts a win above any lead in the routes, and above any win that's a round or more later.
+- It plays at the level that the command line asked for.
+- A town is only dealt if its trial game ended with the party home, and the barges at most two
+  swings from the sea.
+
+**Where the proofs stop**
+
+- The swings that a guest's route needs are only proved to be from 0 to 10. Forks, the bell and the
+  computer's score go by that count as the program makes it.
+- Making a swing is proved to finish. Neither that nor the computer's choice can crash, short of
+  running out of stack or memory. The other proofs are about calls that return.
+- They don't show that the score is a good guide to winning.
+- They say nothing of what's printed, except that any standing that `try` works out is the one after
+  the swing.
 
 ## What's only tested
 
-- Counting the routes, and the computer's look-ahead, against slow models.
-- That guests walk whenever they can, and which way guests and barges go at a fork.
-- That every other swing is allowed, and that play stops as soon as a side is home.
+- Counting a guest's route, against a slow model. Looking a barge up in the chart, and that right
+  is clockwise.
+- Which swings easy overlooks, which of two equally good swings the computer picks, and the weights
+  in its score.
+- The session: who is asked for each swing, that it's then the one made, that looking around costs
+  no turn, and that `try` prints what the swing goes on to do.
 - The map (which shows each guest exactly once), the commentary, the verdict and the commands.
-- Dealing a town, and that the program neither crashes nor hangs in whole games.
+- Where guests and barges start, and that a town's number gives the same game each time.
+- That the rest of the program neither crashes nor hangs. Its indexes and sums are checked at run
+  time, where the compiler couldn't prove them safe.
