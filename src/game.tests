@@ -72,6 +72,13 @@ test "the bell rings after twenty rounds, and the shorter routes win" {
   expect not dawdle(last_turn, 1).allows(left("A1"))
 }
 
+test "a rider who can't step off a street still holds up the barge at the bell" {
+  // Two swings get the bride home, and only a third would let the barge through.
+  end = dawdle(endgame(spans(:rising, `B4\`), span("B4"), above("B4")), 40)
+  expect end.ending() == :bell(:party)
+  expect (end.swings_needed(:party), end.swings_needed(:barges)) == (2, 3)
+}
+
 test "those who are in one place share one route" {
   guests = [island(2, 1), island(1, 0), island(2, 1), island(3, 2)]
   now = Game(spans(:rising), guests, [above("A1"), above("A1"), above("C4"), :at_sea])
