@@ -1,6 +1,6 @@
 // How barges get around: how far each sails, and how far each still is from the sea.
 import ./streets { Place }
-import ./town { Bridge, Column, Row, Spans, bridge_columns, bridge_rows }
+import ./town { Bridge, Column, Heading, Row, Spans, bridge_columns, bridge_rows }
 
 // A barge waits just upstream of a bridge. It never stops in one, so every bridge is free to swing.
 pub type Berth = above(Bridge) | at_sea
@@ -13,9 +13,32 @@ fn berth_below(bridge: Bridge) -> Berth {
   if Row.of(bridge.row + 1) is some(row) { :above(Bridge { ..bridge, row }) } else { :at_sea }
 }
 
+// Whether this many swings can leave a span open and empty. Riders step off whenever they can.
+spec fn can_clear(bridge: Bridge, heading: Heading, has_rider: Bool, swings: Int) -> Bool {
+  decreases max(swings + 1, 0)
+
+  if swings < 0 { return false }
+  is_rider_left = has_rider and every way: Place {
+    not streets.is_way_on(Spans.all(heading), :span(bridge), way)
+  }
+
+  (heading is :upright | :flat and not is_rider_left)
+    or can_clear(bridge, heading.turned(:left), is_rider_left, swings - 1)
+    or can_clear(bridge, heading.turned(:right), is_rider_left, swings - 1)
+}
+
+// Whether this many swings would let a barge through the bridge, and one fewer wouldn't.
+spec fn is_toll(spans: Spans, guests: [Place], bridge: Bridge, swings: Int) -> Bool {
+  (heading, has_rider) = (spans.heading(bridge), guests.has(:span(bridge)))
+  can_clear(bridge, heading, has_rider, swings)
+    and not can_clear(bridge, heading, has_rider, swings - 1)
+}
+
 // The swings that it takes to let a barge through. An open span with a rider has to be swung
 // ashore, and then opened again.
 fn swings_to_clear(spans: Spans, guests: [Place], bridge: Bridge) -> Int {
+  claim is_toll(spans, guests, bridge, result)
+
   if spans.heading(bridge).is_street { 1 } else if guests.has(:span(bridge)) { 2 } else { 0 }
 }
 
@@ -30,11 +53,7 @@ type RowSwings = [Int; bridge_columns]
 
 fn row_tolls(spans: Spans, guests: [Place], row: Row) -> RowSwings {
   claim every column in 0..bridge_columns {
-    bridge = Bridge { column, row }
-    result[column] == match spans.heading(bridge) {
-      :rising | :falling => 1
-      :upright | :flat => if guests.has(:span(bridge)) { 2 } else { 0 }
-    }
+    is_toll(spans, guests, Bridge { column, row }, result[column])
   }
 
   var tolls = [0; bridge_columns]

@@ -33,11 +33,20 @@ test "a street counts as one swing, and an open span with a rider as two" {
 // channels.stet, so that a slip there can't change both.
 data Waterways { layout: Spans, guests: [Place; 4] }
 
-fn Waterways.toll(self, bridge: Bridge) -> Int {
-  match @layout.heading(bridge) {
-    :rising | :falling => 1
-    :upright | :flat => if @guests.any(place => place == :span(bridge)) { 2 } else { 0 }
+// Really swings the bridge, until it's open and any riders have walked off.
+fn Waterways.swing_clear(self, bridge: Bridge, spin: town.Spin) -> Int {
+  var swung = @layout, has_rider = @guests.has(:span(bridge)), swings = 0
+  while has_rider or swung.heading(bridge) is :rising | :falling {
+    if has_rider and streets.walk(swung, :span(bridge)) is :island(_) { has_rider = false }
+    swung.set(bridge, swung.heading(bridge).turned(spin))
+    swings += 1
   }
+
+  swings
+}
+
+fn Waterways.toll(self, bridge: Bridge) -> Int {
+  min(@swing_clear(bridge, :left), @swing_clear(bridge, :right))
 }
 
 // The swings that it takes to clear a cross canal, from one bridge to the exit column.
@@ -66,6 +75,12 @@ fn Waterways.voyage(self, from: Berth) -> Berth {
     .filter(exit => @crossing(entry, exit) == 0)
     .sorted_by(exit => (@cheapest_route(past(entry, exit)), (exit - entry.column).abs(), exit))
   if exits.first() is some(exit) { @voyage(past(entry, exit)) } else { from }
+}
+
+test "a span with a rider counts as the swings that it really takes to clear" {
+  bridge = each(town.bridges)
+  model = Waterways { layout: Spans.all(each(Heading.all)), guests: [Place.span(bridge); 4] }
+  expect swings_to_clear(model.layout, model.guests, bridge) == model.toll(bridge)
 }
 
 test "the chart has the cheapest of all routes" (model: Waterways, from: Berth) {
