@@ -6,23 +6,23 @@ swinging the same 24 bridges, and the computer plays either side.
 
                A         B         C         D         E         F
        .-----.   .-----.   .-----.   .-----.   .-----.   .-----.   .-----.
-       :     :[1]:     :[1]:     : ~ :     :[1]:     :[1]:  P  : ~ :  G  :
-       '-----'  /'-----'\  '-----'\  '-----'  /'-----'  /'-----'  /'-----'
+       :  B  : ~ :     :[1]:     :[1]:     :[1]:     :[1]:  V  : ~ :     :
+       '-----'\  '-----'  /'-----'\  '-----'  /'-----'\  '-----'  /'-----'
      1    ~    o    ~    o    ~    o    ~    o    ~    o    ~    o    ~    1
-       .-----./  .-----.  \.-----.  \.-----./  .-----./  .-----./  .-----.
+       .-----.  \.-----./  .-----.  \.-----./  .-----.  \.-----./  .-----.
        :     : ~ :     : ~ :     : ~ :     : ~ :     : ~ :     : ~ :     :
-       '-----'  /'-----'  /'-----'  /'-----'  /'-----'  /'-----'  /'-----'
+       '-----'  /'-----'\  '-----'\  '-----'  /'-----'  /'-----'\  '-----'
      2    ~    o    ~    o    ~    o    ~    o    ~    o    ~    o    ~    2
-       .-----./  .-----./  .-----./  __/+\__/  .-----./  .-----./  .-----.
-       :     : ~ :     : ~ :     : ~ #     # ~ :     : ~ :     : ~ :     :
-       '-----'  /'-----'  /'-----'\  ####### | '-----'   '-----'   '-----'
-     3    ~    o    ~    o    ~    o    ~    o    ~  --o--  ~  --o--  ~    3
-       .-----./  .-----./  .-----.  \.-----. | .-----.   .-----.   .-----.
+       .-----./  .-----.  \.-----.  \__/+\__/  .-----./  .-----.  \.-----.
+       :     : ~ :     : ~ :     : ~ #     # ~ :     : ~ :     : ~ :  G  :
+       '-----'   '-----'  /'-----'  /#######  /'-----' | '-----'   '-----'
+     3    ~  --o--  ~    o    ~    o    ~    o    ~    o    ~  --o--  ~    3
+       .-----.   .-----./  .-----./  .-----./  .-----. | .-----.   .-----.
        :     : ~ :     : ~ :     : ~ :     : ~ :     : ~ :     : ~ :     :
-       '-----'  /'-----'  /'-----'\  '-----'\  '-----' | '-----'   '-----'
-     4    ~    o    ~    o    ~    o    ~    o    ~    o    ~  --o--  ~    4
-       .-----./  .-----./  .-----.  \.-----.  \.-----. | .-----.   .-----.
-       :     : ~ :     : ~ :     : ~ :  V  : ~ :     : ~ :  B  : ~ :     :
+       '-----'  /'-----'   '-----' | '-----'\  '-----'  /'-----'\  '-----'
+     4    ~    o    ~  --o--  ~    o    ~    o    ~    o    ~    o    ~    4
+       .-----./  .-----.   .-----. | .-----.  \.-----./  .-----.  \.-----.
+       :     : ~ :     : ~ :     : ~ :     : ~ :  P  : ~ :     : ~ :     :
        '-----'   '-----'   '-----'   '-----'   '-----'   '-----'   '-----'
        ~~~~~~~~~~~~~~~~~~~~~~~~~~~~~ THE SEA ~~~~~~~~~~~~~~~~~~~~~~~~~~~~~
 

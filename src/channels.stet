@@ -34,12 +34,18 @@ spec fn is_toll(spans: Spans, guests: [Place], bridge: Bridge, swings: Int) -> B
     and not can_clear(bridge, heading, has_rider, swings - 1)
 }
 
-// The swings that it takes to let a barge through. An open span with a rider has to be swung
-// ashore, and then opened again.
+// The swings that it takes to let a barge through. A rider who can't step off has to be swung
+// ashore first, which is one swing from a channel, and two from the wrong street.
 fn swings_to_clear(spans: Spans, guests: [Place], bridge: Bridge) -> Int {
   claim is_toll(spans, guests, bridge, result)
 
-  if spans.heading(bridge).is_street { 1 } else if guests.has(:span(bridge)) { 2 } else { 0 }
+  aboard = Place.span(bridge)
+  is_stranded = guests.has(aboard) and streets.walk(spans, aboard) == aboard
+  if spans.heading(bridge).is_street {
+    if is_stranded { 3 } else { 1 }
+  } else {
+    if is_stranded { 2 } else { 0 }
+  }
 }
 
 // The berth that a barge comes to if it leaves a cross canal in the exit column.
@@ -52,6 +58,7 @@ spec fn berth_past(entry: Bridge, exit: Column) -> Berth {
 type RowSwings = [Int; bridge_columns]
 
 fn row_tolls(spans: Spans, guests: [Place], row: Row) -> RowSwings {
+  claim every toll in result { 0 <= toll <= 3 }
   claim every column in 0..bridge_columns {
     is_toll(spans, guests, Bridge { column, row }, result[column])
   }
@@ -141,7 +148,7 @@ pub fn Chart.new(spans: Spans, guests: [Place]) -> Chart {
     )
   }
 
-  claim every from: Berth { 0 <= result.swings_to_sea(from) <= 2 * from.rows_to_sea() }
+  claim every from: Berth { 0 <= result.swings_to_sea(from) <= 3 * from.rows_to_sea() }
 
   var swings = [[0; bridge_columns]; bridge_rows], onward = [0; bridge_columns]
   for row in reverse 0..bridge_rows {
@@ -153,7 +160,7 @@ pub fn Chart.new(spans: Spans, guests: [Place]) -> Chart {
     }
 
     invariant every done in row..bridge_rows {
-      every count in swings[done] { 0 <= count <= 2 * (bridge_rows - done) }
+      every count in swings[done] { 0 <= count <= 3 * (bridge_rows - done) }
     }
 
     onward = chart_row(row_tolls(spans, guests, row), onward)

@@ -15,8 +15,9 @@ const swing_weight = 4
 const step_weight = 1
 const row_weight = 3
 
-const longest_route = 184  // four guests, who each need 10 swings and 6 steps
+const longest_route = 240  // four barges, which each need 12 swings and 4 rows
 const win_score = 10_000
+const delay_cost = 125  // for each swing, so that a round outweighs the longest route
 const beyond_any_score = 2 * win_score
 
 const all_swings: List<Swing> =
@@ -57,15 +58,15 @@ fn score(now: Game) -> Int {
   claim (result > longest_route) == (now.ending()?.winner() == now.turn())
   claim (result < -longest_route) == (now.ending()?.winner() == now.turn().opponent())
 
-  // A win loses 100 for each swing made. Before the bell, the routes can only add to it.
+  // A win loses a little for each swing made. Before the bell, the routes can only add to it.
   claim if now.ending()?.winner() is not none {
-    bonus = result.abs() - (win_score - 100 * now.swings_made)
+    bonus = result.abs() - (win_score - delay_cost * now.swings_made)
     bonus <= longest_route and (bonus >= 0 or now.swings_made == 40)
   }
 
   lead = route_length(now, now.turn().opponent()) - route_length(now, now.turn())
   winner = now.ending()?.winner() else return lead
-  prize = win_score - 100 * now.swings_made
+  prize = win_score - delay_cost * now.swings_made
   if winner == now.turn() { lead + prize } else { lead - prize }
 }
 

@@ -35,10 +35,12 @@ fn normal_beats_easy(start: Game, side: game.Side) -> Bool {
   now.ending()?.winner() == side
 }
 
+// Over 500 towns, normal beats easy in 82% of games as the party, and 97% as the barges. This is a
+// small sample, and a change to the rules draws another.
 test "the better player usually wins, on either side" {
-  set_time_limit(120s)
-  towns = List.filled_by(8, seed => numbered_town(seed))
+  set_time_limit(300s)
+  towns = List.filled_by(24, seed => numbered_town(seed))
   for side in game.Side.all {
-    expect towns.count(start => normal_beats_easy(start, side)) >= 6
+    expect towns.count(start => normal_beats_easy(start, side)) >= 18
   }
 }

@@ -62,7 +62,7 @@ pub fn Game.round(self) -> Int { @swings_made / 2 + 1 }
 
 // The swings that a side's remaining routes need. Those who are in one place share one route.
 pub fn Game.swings_needed(self, side: Side) -> Int {
-  claim 0 <= result <= 40
+  claim 0 <= result <= if side is :party { 40 } else { 48 }
   claim result == match side {
     :party => range_list(0, guest_count).sum(at => {
       if is_repeat(@guests, at) { 0 } else { streets.swings_to_church(@spans, @guests[at]) }

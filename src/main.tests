@@ -21,20 +21,20 @@ fn dialogue(options: Str, input: Str) -> List<Text> {
 
 test "two people take turns, and neither may undo the other's swing" with scenarios {
   with_game(() => {
-    expect dialogue("--play both", "d1 left\nd1 right\nz9\na1 |\r\nquit\nb1 l\n") == [
+    expect dialogue("--play both", "d1 left\nd1 right\nz9\nb1 |\r\nquit\nc1 l\n") == [
       "Round 1 of 20. Your swing, Best Man?",
       "The Best Man swings D1 to | (opening a channel).",
-      "The Groom steps onto F1.",
-      "The Vicar steps onto C4.",
-      "The Piper steps onto E1.",
+      "The Bride steps onto A1.",
+      "The Groom steps onto F2.",
+      "The Piper steps onto D4.",
       "Round 1 of 20. Your swing, Harbormaster?",
       "D1 was just swung, and is locked for this turn.",
       "Round 1 of 20. Your swing, Harbormaster?",
       "Type a bridge from A1 to F4 and a way to swing it, such as C2 left, or help.",
       "Round 1 of 20. Your swing, Harbormaster?",
-      "The Harbormaster swings A1 to | (opening a channel).",
+      "The Harbormaster swings B1 to | (opening a channel).",
+      "A barge sails through B1 as far as B2.",
       "A barge sails through D1 as far as D2.",
-      "A barge sails through A1 as far as A2.",
       "Round 2 of 20. Your swing, Best Man?",
       "The wedding is postponed. Goodbye!",
     ]
@@ -65,7 +65,7 @@ test "looking around costs no turn, and doesn't change the computer's reply" wit
     expect help.starts_with("THE AIM\n")
     expect routes.starts_with("  Bride: 2 swings\n")
     expect map.contains("THE SEA") and opening.ends_with(map)
-    expect hint == "The old bridge keeper would swing E3 \\\n"
+    expect hint == "The old bridge keeper would swing C4 \\\n"
     expect preview.starts_with("If you do that:\n  The Best Man swings F1 to -")
     expect plain == opening + prompt + rest
   })
@@ -82,7 +82,7 @@ test "the bell ends the game after forty swings, however many more are typed" wi
 test "the computer plays itself to the end, the same way each time" with scenarios {
   with_game(() => {
     watched = output("--play neither")
-    expect watched.ends_with("wins!\n") and not watched.contains("Your swing")
+    expect watched.ends_with("It's a draw.\n") and not watched.contains("Your swing")
     expect watched == output("--play neither")
   })
 }
