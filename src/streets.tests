@@ -43,6 +43,13 @@ test "from next door to the church, the only way is a ride" {
   expect swings_to_church(spans(:flat), island(2, 2)) == 3
 }
 
+test "a route allows for a guest who would walk off between two swings" {
+  // Two swings of F3 would make a clear run, but after the first, the guest takes F4 if they can.
+  expect walk(spans(:rising, `E2\ F3|`), island(6, 3)) == span("F4")
+  expect swings_to_church(spans(:rising, `E2\ F4|`), island(6, 3)) == 2
+  expect swings_to_church(spans(:rising, `E2\`), island(6, 3)) == 3
+}
+
 test "nobody leaves the church" (layout: Spans) { expect walk(layout, :island(church)).is_church() }
 
 test "a guest arrives unaided just when their route needs no swings" (layout: Spans, start: Place) {
