@@ -1,3 +1,4 @@
+import random
 import ./fixtures { island, span, spans }
 
 test "a guest crosses a street in two steps" {
@@ -93,4 +94,45 @@ test "a route's swings are enough, and no fewer will do" (layout: Spans, from: P
   swings = swings_to_church(layout, from)
   expect can_arrive(layout, from, swings)
   expect swings == 0 or not can_arrive(layout, from, swings - 1)
+}
+
+// The count after a turn that left the bridges like this, once the guest has taken their step.
+fn count_after_turn(layout: Spans, from: Place) -> Int {
+  swings_to_church(layout, walk(layout, from))
+}
+
+// If this holds everywhere, then turn by turn, the count is enough and no fewer will do.
+fn expect_count_is_playable(layout: Spans, from: Place) {
+  count = swings_to_church(layout, from)
+  after_walking = count_after_turn(layout, from)
+  after_swings = town.bridges.flat_map(bridge => town.Spin.all.map(spin => {
+    var swung = layout
+    swung.set(bridge, layout.heading(bridge).turned(spin))
+    count_after_turn(swung, from)
+  }))
+
+  // Walking saves nothing, and no swing saves more than one.
+  expect after_walking >= count and after_swings.all(left => left >= count - 1)
+
+  // Until the guest is home, some turn makes progress and wastes no swing.
+  if from.is_church() {
+    expect count == 0
+  } else {
+    expect after_swings.has(count - 1) or (walk(layout, from) != from and after_walking == count)
+  }
+}
+
+const places: Set<Place> = Set.of(town.bridges.flat_map(bridge => {
+  Corner.all.map(corner => Place.island(bridge.island_at(corner))) + [Place.span(bridge)]
+}))
+
+test "a route's count can be played out, a swing and a step each turn" {
+  // As in a dealt town, most bridges are streets, so that guests often have a way to go astray.
+  var rng = random.new(each(0..200)), layout = Spans.all(:rising)
+  for bridge in town.bridges {
+    street: Heading = if rng.chance(0.5) { :rising } else { :falling }
+    layout.set(bridge, if rng.chance(0.2) { street.turned(:right) } else { street })
+  }
+
+  for from in places { expect_count_is_playable(layout, from) }
 }
