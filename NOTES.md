@@ -20,6 +20,7 @@
 - A barge passes an open bridge in any direction but upstream, whether it lies `|` or `-`.
 - At a fork, a barge takes the route that needs fewer swings, then the straightest, and then the western one.
 - Any number of guests can share a place, and so can barges. Their route is then counted once.
+- A guest's route counts the fewest swings that would get them home, taking a step whenever they can. That includes a swing that only stops them from setting off the long way.
 - On a barge's route, a street counts as one swing, an open span with a rider as two, and a street whose rider can't step off as three.
 - Guests start on different islands at the edge of town, and barges above different bridges of the first row, which are all streets.
 - A town is only dealt if the party narrowly won a trial game in it. So a town's number always gives the same game, until the rules or the computer's play change.

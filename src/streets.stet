@@ -29,6 +29,8 @@ pub fn Place.steps_to_church(self) -> Int {
 // A step onto a span or off it, which can be taken when the bridge lies at this heading.
 data Step { to: Place, bridge: Bridge, heading: Heading }
 
+fn Step.is_ready(self, spans: Spans) -> Bool { spans.heading(@bridge) == @heading }
+
 // The step by one corner of a bridge, unless it leads away from the church or out of town.
 fn step_by(from: Place, corner: Corner) -> Step? {
   heading = corner.heading
@@ -43,11 +45,16 @@ fn step_by(from: Place, corner: Corner) -> Step? {
   if step.to.remoteness() < from.remoteness() { step } else { none }
 }
 
+fn is_leaving_island(spans: Spans, from: Place) -> Bool {
+  from is :island(_)
+    and Corner.all.any(corner => step_by(from, corner) is some(step) and step.is_ready(spans))
+}
+
 // The fewest swings that would get a guest to the church, if nobody interfered.
 pub fn swings_to_church(spans: Spans, from: Place) -> Int {
   claim 0 <= result <= 10
 
-  swings_onward(spans, from, none)
+  swings_onward(spans, from, none, is_start: true)
 }
 
 // Whether some route onward goes straight over a bridge, and so needs no swing to step off it.
@@ -62,7 +69,9 @@ spec fn has_straight_crossing(from: Place, boarded_at: Heading?) -> Bool {
 }
 
 // `boarded_at` is how the span underfoot will lie, if the route has just stepped onto it.
-fn swings_onward(spans: Spans, from: Place, boarded_at: Heading?) -> Int {
+// `is_start` says that the guest is here already, so there's no time to swing a bridge in advance.
+fn swings_onward(spans: Spans, from: Place, boarded_at: Heading?, is_start: Bool) -> Int {
+  proved require not is_start or boarded_at is none
   decreases from.remoteness()
   claim 0 <= result <= 2 * from.steps_to_church()
   claim if has_straight_crossing(from, boarded_at) { result <= 2 * (from.steps_to_church() - 1) }
@@ -74,7 +83,11 @@ fn swings_onward(spans: Spans, from: Place, boarded_at: Heading?) -> Int {
     step = step_by(from, corner) else continue
     heading = boarded_at else spans.heading(step.bridge)
     boarding: Heading? = if step.to is :span(_) { step.heading } else { none }
-    swings = heading.swings_to(step.heading) + swings_onward(spans, step.to, boarding)
+    var swings = heading.swings_to(step.heading)
+
+    // They'll only wait for a second swing if another has first broken their street.
+    if is_start and swings == 2 and is_leaving_island(spans, from) { swings += 1 }
+    swings += swings_onward(spans, step.to, boarding, is_start: false)
     fewest = min(swings, fewest else swings)
   }
 
@@ -153,7 +166,7 @@ pub fn walk(spans: Spans, from: Place) -> Place {
   var best = from
   for corner in Corner.all {
     step = step_by(from, corner) else continue
-    if spans.heading(step.bridge) != step.heading { continue }
+    if not step.is_ready(spans) { continue }
     if best == from or swings_to_church(spans, step.to) < swings_to_church(spans, best) {
       best = step.to
     }
