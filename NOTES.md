@@ -4,6 +4,7 @@
 - **Is a rider "foot traffic"?** Taken as yes, the safer reading: no barge passes an open bridge while a guest is still on its span.
 - **What counts as undoing a swing?** Swinging the same bridge onward would also shut the channel just opened, so the bridge just swung is locked both ways for one turn.
 - **Who wins at the bell?** Taken as the side whose remaining routes need fewer swings. If they are level, it's a draw.
+- **Does a swing that two routes need count twice?** Taken as yes, unless they start from the same place. So a side's total, which decides the bell, can be more than the swings that would bring all of it home. In town 12, `d3 \` takes the party's from 7 to 5. The alternative is to count one joint plan for the side.
 - **Where is the party reunited?** Taken as at the church. Meeting anywhere else doesn't win.
 
 ## Rules that must always hold

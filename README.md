@@ -65,8 +65,9 @@ For every position and every allowed swing:
   or step between a span and an island that it rests on.
 - On their side's turn, every guest who can step nearer the church does, the others stay put, and
   every barge sails until it's stopped. At a fork, each goes the way that NOTES.md says.
-- The chart of the barges' routes has the fewest swings to the sea from above each bridge. A side's
-  total counts the route from each place once.
+- The chart of the barges' routes has the fewest swings to the sea from above each bridge, including
+  those that it takes to land a rider. It doesn't foresee guests who will step on later.
+- A side's total counts the route from each place once.
 
 **The ending**
 
@@ -91,14 +92,14 @@ For every position and every allowed swing:
   computer's score go by that count as the program makes it.
 - Making a swing is proved to finish. Neither that nor the computer's choice can crash, short of
   running out of stack or memory. The other proofs are about calls that return.
-- They don't show that the score is a good guide to winning.
+- They don't show that the score is a good guide to winning, or that a trial game makes a town fair.
 - They say nothing of what's printed, except that any standing that `try` works out is the one after
   the swing.
 
 ## What's only tested
 
-- Counting a guest's route, against a slow model. Looking a barge up in the chart, and that right
-  is clockwise.
+- That a guest's count is the fewest swings that would really get them home.
+- Looking a barge up in the chart, and that right is clockwise.
 - Which swings easy overlooks, which of two equally good swings the computer picks, and the weights
   in its score.
 - The session: who is asked for each swing, that it's then the one made, that looking around costs
