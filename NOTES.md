@@ -1,11 +1,7 @@
 # Notes
 
 ## Open questions about the spec
-- **Is a rider "foot traffic"?** Taken as yes, the safer reading: no barge passes an open bridge while a guest is still on its span.
-- **What counts as undoing a swing?** Swinging the same bridge onward would also shut the channel just opened, so the bridge just swung is locked both ways for one turn.
-- **Who wins at the bell?** Taken as the side whose remaining routes need fewer swings. If they are level, it's a draw.
-- **Does a swing that two routes need count twice?** Taken as yes, unless they start from the same place. So a side's total, which decides the bell, can be more than the swings that would bring all of it home. In town 12, `d3 \` takes the party's from 7 to 5. The alternative is to count one joint plan for the side.
-- **Where is the party reunited?** Taken as at the church. Meeting anywhere else doesn't win.
+- **Is a file still "saved by this run" once someone else has changed it?** Taken as no, the safer reading: it's left alone, and each save says that it already exists. That goes for a comment added by hand during play, too.
 
 ## Rules that must always hold
 1. A bridge never carries foot traffic and lets a barge through at the same time.
@@ -13,9 +9,18 @@
 3. Nobody may undo the swing just made, or take back their own last swing.
 4. The computer takes any immediate win, and never cheats.
 5. The church bell ends the game, and nobody swings a bridge once it's over.
+6. Given the same later swings and settings, a loaded game goes on exactly as the unbroken one would, including its locks, the bell and the computer's swings.
+7. A town's number keeps giving the same game.
+8. No record gets a swing past the rules.
+9. Saving never destroys another file, and never leaves half a record.
 
 ## Other rules
 - The Best Man swings first, and nobody may pass.
+- A rider is foot traffic: no barge passes an open bridge while a guest is still on its span.
+- Swinging the same bridge onward counts as undoing a swing, so the bridge just swung is locked both ways for one turn.
+- The party is reunited at the church. Meeting anywhere else doesn't win.
+- At the bell, the side whose remaining routes need fewer swings wins. If they are level, it's a draw.
+- A swing that two routes need counts for each, unless they start from the same place. So a side's total can be more than the swings that would bring all of it home.
 - A guest only takes a step that's nearer the church as the crow flies. So a rider stays aboard a street whose ends are both further away.
 - At a fork, a guest takes the route that needs fewer swings. If they are level, it's south before north, and then east before west.
 - A barge passes an open bridge in any direction but upstream, whether it lies `|` or `-`.
@@ -24,8 +29,16 @@
 - A guest's route counts the fewest swings that would get them home, taking a step whenever they can. That includes a swing that only stops them from setting off the long way.
 - On a barge's route, a street counts as one swing, an open span with a rider as two, and a street whose rider can't step off as three.
 - Guests start on different islands at the edge of town, and barges above different bridges of the first row, which are all streets.
-- A town is only dealt if the party narrowly won a trial game in it. So a town's number always gives the same game, until the rules or the computer's play change.
+- A town is only dealt if the party narrowly won a trial game in it. So a change to the rules or to the computer's play would break rule 7.
 - Easy looks one swing ahead, at 12 swings picked at random. Normal looks two ahead at all of them, and hard four. Each would rather win sooner, and lose later.
 - A hint is what hard would play, whatever the computer's level.
-- A refused line, `try`, `routes`, `hint`, `map` and `help` cost no turn, and don't change the computer's play.
-- `quit` or the end of input leaves the game with no winner, and exits with 0. Nothing is saved.
+- A refused line, `try`, `routes`, `hint`, `map`, `help`, `history` and `save` cost no turn, and don't change the computer's play.
+- `quit` or the end of input leaves the game with no winner, and exits with 0. Nothing is saved unless `save` or `--save` has named a file.
+- An existing file is only replaced if this run saved it, or loaded it without `--round`, by whatever name or link. If the file in use is removed, the next swing makes it again.
+- A save that fails after a swing is reported, and tried again after the next. Any `save FILE` that fails leaves the earlier file in use, and `save` with no name is an unknown command.
+- Saving writes the record afresh, so a loaded file loses its comments.
+- A record is checked whole, even with `--round`. Its line numbers count blank lines and comments, and if it stops short, the bad line is the one after its last.
+- In a record, extra spaces may go around words, but not inside a place such as `4,3` or a row of bridges.
+- A record's opening counts, whatever its town's number would deal. The number still seeds the computer's play.
+- With `--play` or `--level`, a loaded game goes on as if it had had those settings from the start.
+- A `--round` below 1 is a round not reached, and exits with 1.
