@@ -3,6 +3,7 @@ THE AIM
   The Harbormaster must get all four barges down to the sea.
   The first to finish wins. After round 20 the church bell rings, and the side
   whose routes need fewer swings wins. Those in one place share one route.
+  A swing that two routes need counts for each.
 
 A TURN
   Swing any bridge one notch, except the one that was just swung. You may
