@@ -44,7 +44,8 @@ swinging the same 24 bridges, and the computer plays either side.
     tmp/main --play neither               # watch the computer play itself
 
 Swing a bridge by typing `c2 left` or `c2 right`, or the shape that you want, as in `c2 |`.
-`try c2 left` says what a swing would do. There are also `routes`, `hint`, `map`, `help` and `quit`.
+`try c2 left` says what a swing would do, and `history` lists the swings so far, with the standing
+after each. There are also `routes`, `hint`, `map`, `help` and `quit`.
 
 ## What's proved
 

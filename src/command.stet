@@ -2,7 +2,7 @@
 import ./game { Game, Swing }
 import ./town { Bridge, Heading, Spin }
 
-pub type Command = swing(Swing) | preview(Swing) | hint | routes | map | help | quit
+pub type Command = swing(Swing) | preview(Swing) | hint | routes | map | history | help | quit
 
 pub type Mistake =
   | unknown
@@ -61,6 +61,7 @@ pub fn parse(line: [u8], now: Game) -> Command {
     "hint" => :hint
     "routes" => :routes
     "map" => :map
+    "history" => :history
     "help" | "?" => :help
     "quit" | "q" => :quit
     else => :swing(parse_swing(text, now))

@@ -13,6 +13,7 @@ test "a swing can be given by its spin or by its shape" {
 
 test "the other commands" {
   expect parse("try  a1 -", position()) == :preview(right("A1"))
+  expect parse(" History", position()) == :history
   expect ["hint", "Routes", "map", "help", "?", "quit", "q"].map(word => parse(word, position()))
     == [:hint, :routes, :map, :help, :help, :quit, :quit]
 }

@@ -26,4 +26,5 @@ WHAT TO TYPE
   try c2 left         see what a swing would do, without making it
   routes              see how many swings each guest and barge still needs
   hint                ask what the computer would do
+  history             list the swings so far, with the standing after each
   map, help, quit

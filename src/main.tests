@@ -71,6 +71,20 @@ test "looking around costs no turn, and doesn't change the computer's reply" wit
   })
 }
 
+test "history lists each swing, with the standing after it" with scenarios {
+  with_game(() => {
+    printed = output("--play both", "history\nc2 left\ntry a1 l\nc2 left\nc1 -\nhistory\n")
+    expect printed.contains("Best Man?\n  No swings yet.\nRound 1 of 20. Your swing, Best Man?\n")
+    expect printed.lines().last_items(5) == [
+      "Round 2 of 20. Your swing, Best Man?",
+      "  Round 1, Best Man: C2 - (party 9, barges 11)",
+      "  Round 1, Harbormaster: C1 - (party 9, barges 8)",
+      "Round 2 of 20. Your swing, Best Man?",
+      "The wedding is postponed. Goodbye!",
+    ]
+  })
+}
+
 test "the bell ends the game after forty swings, however many more are typed" with scenarios {
   with_game(() => {
     lines = dialogue("--play both", "b1 l\nf1 l\n".repeat(30))

@@ -1,6 +1,7 @@
 // Puts a game into words: what a turn did, how the routes stand, and how it ended.
 import ./channels { Berth, Chart }
 import ./game { Ending, Game, Guest, Side, Swing }
+import ./history { History }
 import ./streets
 import ./town { Bridge, Corner, Island }
 
@@ -80,8 +81,21 @@ pub fn turn(before: Game, swing: Swing, after: Game) -> List<Text> {
   lines + steps(before, after) + voyages(before, after)
 }
 
-pub fn standing(now: Game) -> Text {
-  "Swings still needed: party {now.swings_needed(:party)}, barges {now.swings_needed(:barges)}."
+fn totals(now: Game) -> Text {
+  "party {now.swings_needed(:party)}, barges {now.swings_needed(:barges)}"
+}
+
+pub fn standing(now: Game) -> Text { "Swings still needed: {totals(now)}." }
+
+// A line for each swing, with the standing after it.
+pub fn swings_so_far(played: History) -> List<Text> {
+  if played.swings.is_empty() { return ["No swings yet."] }
+
+  List.filled_by(played.swings.size, at => {
+    (before, after) = (played.positions[at], played.positions[at + 1])
+    swing = notation(before, played.swings[at])
+    "Round {before.round()}, {player(before.turn())}: {swing} ({totals(after)})"
+  })
 }
 
 fn need(swings: Int) -> Text {

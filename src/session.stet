@@ -4,6 +4,7 @@ import random { Rng }
 import ./command
 import ./computer { Level }
 import ./game { Game, Side, Swing, rounds_to_bell }
+import ./history { History }
 import ./picture
 import ./report
 
@@ -54,10 +55,11 @@ fn hint(now: Game) {
 }
 
 // Answers commands until the player makes a swing. Returns none if they leave.
-fn ask(now: Game, edit input: io.Reader) -> Swing? {
-  require not now.is_over()
-  claim if succeeds and result is some(swing) { now.allows(swing) }
+fn ask(played: History, edit input: io.Reader) -> Swing? {
+  require not played.now().is_over()
+  claim if succeeds and result is some(swing) { played.now().allows(swing) }
 
+  now = played.now()
   loop {
     Console.print(
       "Round {now.round()} of {rounds_to_bell}. Your swing, {report.player(now.turn())}?"
@@ -74,6 +76,7 @@ fn ask(now: Game, edit input: io.Reader) -> Swing? {
       :hint => hint(now)
       :routes => print_lines(report.routes(now), indent: "  ")
       :map => show(now)
+      :history => print_lines(report.swings_so_far(played), indent: "  ")
       :help => Console.print(help)
       :quit => return none
     }
@@ -88,24 +91,24 @@ pub fn play(start: Game, humans: Humans, level: Level, edit rng: Rng) {
 
   for line in legend { Console.print(line) }
 
-  var now = start, input = io.stdin()
-  while not now.is_over() {
+  var played = History(start), input = io.stdin()
+  while not played.now().is_over() {
+    now = played.now()
     is_asked = is_human(humans, now.turn())
     if is_asked or (humans is :neither and now.turn() is :party) { show(now) }
 
     swing = if is_asked {
-      ask(now, edit input) else break
+      ask(played, edit input) else break
     } else {
       computer.choose(now, level, edit rng)
     }
 
-    next = now.after(swing)
-    print_lines(report.turn(now, swing, next))
-    now = next
+    played.add(swing)
+    print_lines(report.turn(now, swing, played.now()))
   }
 
-  if now.ending() is some(ending) {
-    show(now)
+  if played.now().ending() is some(ending) {
+    show(played.now())
     Console.print(report.verdict(ending))
   } else {
     Console.print("The wedding is postponed. Goodbye!")

@@ -81,7 +81,8 @@ test "a hint is the hard level's swing, whatever level the computer plays at" {
 
 test "a line that isn't a swing costs no turn, and doesn't change the computer's play" {
   start = dawdle(midgame(), 1)
-  line = each("help", "routes", "map", "hint", "try a1 l", "nonsense", "f3 l", "f4 l", "a1 /")
+  line =
+    each("help", "routes", "map", "hint", "history", "try a1 l", "nonsense", "f3 l", "f4 l", "a1 /")
   seed = each(0..3)
   prompt = "Round 2 of 20. Your swing, Best Man?\n"
   curious = transcript(start, :party, "{line}\nb4 l\n", :easy, seed)
