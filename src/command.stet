@@ -32,13 +32,12 @@ fn parse_way(way: Str, heading: Heading) -> Spin? {
   }
 }
 
-// Reads "c2 left" or "c2/".
-fn parse_swing(text: Str, now: Game) -> Swing {
+// Reads "c2 left" or "c2/", in lower case.
+pub fn parse_swing(text: Str, now: Game) -> Swing {
   claim if succeeds { now.is_over() or now.allows(result) }
 
   name = text.first_bytes(2)
-  bridge = town.bridges.first_where(each => name.equals_no_case_ascii(each.name()))
-    else fail Mistake.unknown
+  bridge = town.bridge_named(name) else fail Mistake.unknown
   if now.is_locked(bridge) { fail Mistake.locked(bridge) }
 
   heading = now.spans.heading(bridge)

@@ -4,7 +4,8 @@ import io
 import random
 import ./computer { Level }
 import ./deal
-import ./session { Humans }
+import ./record { Humans }
+import ./session
 
 const random_towns = 100_000  // few enough that a number is easy to type again
 

@@ -3,9 +3,10 @@ import io
 import random { Rng }
 import ./command
 import ./computer { Level }
-import ./game { Game, Side, Swing, rounds_to_bell }
+import ./game { Game, Swing, rounds_to_bell }
 import ./history { History }
 import ./picture
+import ./record { Humans, is_human }
 import ./report
 
 const help: Str = embed "help.txt"
@@ -15,15 +16,6 @@ const legend = [
   `Bridges that lie / or \ are streets, | or - are channels, and (o) is locked.`,
   `To swing one, type c2 left or c2 right. Type help for the rules.`,
 ]
-
-// The sides that people play. The computer plays the rest.
-pub type Humans = party | barges | both | neither
-
-table is_human(humans: Humans, side: Side) -> Bool {
-  :party or :both  | :party  => true
-  :barges or :both | :barges => true
-  _                | _       => false
-}
 
 fn print_lines(lines: [Text], indent: Str = "") {
   for line in lines { Console.print("{indent}{line}") }

@@ -84,6 +84,11 @@ pub fn Spans.set(edit self, bridge: Bridge, heading: Heading) {
 // Every bridge, in reading order.
 pub const bridges: List<Bridge> = list_bridges()
 
+// Reads a name such as "C2" or "c2".
+pub fn bridge_named(name: Str) -> Bridge? {
+  bridges.first_where(each => name.equals_no_case_ascii(each.name()))
+}
+
 fn list_bridges() -> List<Bridge> {
   var found = List<Bridge>()
   for row in 0..bridge_rows {
