@@ -2,7 +2,16 @@
 import ./game { Game, Swing }
 import ./town { Bridge, Heading, Spin }
 
-pub type Command = swing(Swing) | preview(Swing) | hint | routes | map | history | help | quit
+pub type Command =
+  | swing(Swing)
+  | preview(Swing)
+  | save(name: Text)
+  | hint
+  | routes
+  | map
+  | history
+  | help
+  | quit
 
 pub type Mistake =
   | unknown
@@ -53,7 +62,12 @@ pub fn parse(line: [u8], now: Game) -> Command {
     now.is_over() or now.allows(swing)
   }
 
-  text = (line.utf8() else fail Mistake.unknown).trim().lower_ascii()
+  typed = (line.utf8() else fail Mistake.unknown).trim()
+  if typed.cut(' ') is (verb, some(name)) and verb.equals_no_case_ascii("save") {
+    return :save(name.trim())
+  }
+
+  text = typed.lower_ascii()
   if text.strip_prefix("try ") is some(rest) { return :preview(parse_swing(rest.trim(), now)) }
 
   match text {

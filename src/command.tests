@@ -18,6 +18,11 @@ test "the other commands" {
     == [:hint, :routes, :map, :help, :help, :quit, :quit]
 }
 
+test "a file's name keeps its capitals and inner spaces" {
+  expect parse(" SAVE   My  Gäme.txt \t", position()) == :save("My  Gäme.txt")
+  expect parse(each("save", "save  ", "saved a"), position()) fails :unknown
+}
+
 test "the bridge just swung is refused, whichever way" {
   expect parse(each("d3 left", "d3 right", "d3 /", "try d3 r"), position()) fails :locked(_)
 }

@@ -27,4 +27,5 @@ WHAT TO TYPE
   routes              see how many swings each guest and barge still needs
   hint                ask what the computer would do
   history             list the swings so far, with the standing after each
+  save FILE           write the game to FILE, and again after every swing
   map, help, quit

@@ -4,7 +4,9 @@ import io
 import random
 import ./computer { Level }
 import ./deal
-import ./record { Humans }
+import ./history { History }
+import ./record { Humans, Record }
+import ./saving { Saver }
 import ./session
 
 const random_towns = 100_000  // few enough that a number is easy to type again
@@ -21,9 +23,9 @@ Options is cli.Cli {
 }
 
 fn main() -> u8 {
-  claim before session.play(_, humans, level, _) {
+  claim before session.play(start, _, _) {
     any cli.read<Options>(_, _, _, _, _) returned asked {
-      humans == asked.play and level == asked.level
+      start.humans == asked.play and start.level == asked.level
     }
   }
 
@@ -31,11 +33,10 @@ fn main() -> u8 {
   number = options.town else u64(Random.below(random_towns))
   Console.print("SWING BRIDGE WEDDING, town {number}")
 
-  var rng = random.new(number)
-  start = deal.even_town(edit rng)
-  session.play(start, options.play, options.level, edit rng) catch e {
-    return io.report(1, "wedding: {e}")
-  }
+  var rng = random.new(number), saver = Saver()
+  played = History(deal.even_town(edit rng))
+  start = Record { town: number, humans: options.play, level: options.level, played }
+  session.play(start, edit rng, edit saver) catch e { return io.report(1, "wedding: {e}") }
 
   0
 }

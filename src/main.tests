@@ -1,6 +1,13 @@
 // These tests run the real main on a simulated machine. A town is chosen by a trial game, so a
 // change to the rules or to the computer's play can change town 7.
-import server/scenarios { run_command }
+import server/scenarios { read_file, run_command, write_file }
+
+// The first six lines that a game in town 7 is saved with.
+fn opening(play: Str, level: Str = "normal") -> Text {
+  "town 7\nplay {play}\nlevel {level}\n"
+    + `bridges \/\/\/ /\\//\ -///|- /-|\/\`
+    + "\nguests 1,1 7,3 6,1 5,5\nbarges E1 B1 C1 D1\n"
+}
 
 fn with_game(scene: fn()) { scenarios.run(main, autostart: false, scene) }
 
@@ -115,5 +122,41 @@ test "a wrong option is refused" with scenarios {
     for options in ["--play vicar", "--level 3", "--town -1", "--town x"] {
       expect run_command(options).exit_code == 2
     }
+  })
+}
+
+test "save keeps a file current, and a refused name leaves it in use" with scenarios {
+  with_game(() => {
+    write_file("Notes.txt", "Buy flowers.\n")
+    typed = "save Notes.txt\nc2 left\nsave My Game.txt\nsave Notes.txt\nc1 -\nquit\n"
+    expect dialogue("--play both", typed) == [
+      "Round 1 of 20. Your swing, Best Man?",
+      "Can't save to Notes.txt: it already exists.",
+      "Round 1 of 20. Your swing, Best Man?",
+      "The Best Man swings C2 to - (opening a channel).",
+      "The Bride steps onto A1.",
+      "The Groom steps onto F2.",
+      "The Piper steps onto D4.",
+      "Round 1 of 20. Your swing, Harbormaster?",
+      "Saving to My Game.txt.",
+      "Round 1 of 20. Your swing, Harbormaster?",
+      "Can't save to Notes.txt: it already exists.",
+      "Round 1 of 20. Your swing, Harbormaster?",
+      "The Harbormaster swings C1 to - (opening a channel).",
+      "A barge sails through C1 as far as C3.",
+      "Round 2 of 20. Your swing, Best Man?",
+      "The wedding is postponed. Goodbye!",
+    ]
+    expect read_file("My Game.txt") == opening("both") + "C2 -\nC1 -\n"
+    expect read_file("Notes.txt") == "Buy flowers.\n"
+  })
+}
+
+test "saving costs no turn, and keeps the computer's reply without changing it" with scenarios {
+  with_game(() => {
+    saved = output("--level easy", "save game\nc4 \\\n")
+    asked_again = "Saving to game.\nRound 1 of 20. Your swing, Best Man?\n"
+    expect saved.replace(asked_again, "") == output("--level easy", "c4 \\\n")
+    expect read_file("game") == opening("party", "easy") + "C4 \\\nE4 -\n"
   })
 }

@@ -1,13 +1,14 @@
 // Plays one game at the terminal, a whole line at a time.
 import io
 import random { Rng }
+import system
 import ./command
 import ./computer { Level }
 import ./game { Game, Swing, rounds_to_bell }
-import ./history { History }
 import ./picture
-import ./record { Humans, is_human }
+import ./record { Record, is_human }
 import ./report
+import ./saving { Saver }
 
 const help: Str = embed "help.txt"
 
@@ -46,12 +47,21 @@ fn hint(now: Game) {
   Console.print("The old bridge keeper would swing {report.notation(now, swing)}")
 }
 
-// Answers commands until the player makes a swing. Returns none if they leave.
-fn ask(played: History, edit input: io.Reader) -> Swing? {
-  require not played.now().is_over()
-  claim if succeeds and result is some(swing) { played.now().allows(swing) }
+// The player may save wherever they could with any other program.
+fn save(kept: Record, name: Str, edit saver: Saver) {
+  saver.start(name, system.any_path(name), kept.text()) catch refusal {
+    return Console.print(refusal.message())
+  }
 
-  now = played.now()
+  Console.print("Saving to {name}.")
+}
+
+// Answers commands until the player makes a swing. Returns none if they leave.
+fn ask(kept: Record, edit input: io.Reader, edit saver: Saver) -> Swing? {
+  require not kept.played.now().is_over()
+  claim if succeeds and result is some(swing) { kept.played.now().allows(swing) }
+
+  now = kept.played.now()
   loop {
     Console.print(
       "Round {now.round()} of {rounds_to_bell}. Your swing, {report.player(now.turn())}?"
@@ -65,42 +75,45 @@ fn ask(played: History, edit input: io.Reader) -> Swing? {
     match typed {
       :swing(swing) => return swing
       :preview(swing) => preview(now, swing)
+      :save(name) => save(kept, name, edit saver)
       :hint => hint(now)
       :routes => print_lines(report.routes(now), indent: "  ")
       :map => show(now)
-      :history => print_lines(report.swings_so_far(played), indent: "  ")
+      :history => print_lines(report.swings_so_far(kept.played), indent: "  ")
       :help => Console.print(help)
       :quit => return none
     }
   }
 }
 
-pub fn play(start: Game, humans: Humans, level: Level, edit rng: Rng) {
+pub fn play(start: Record, edit rng: Rng, edit saver: Saver) {
   // The computer plays at the level that was asked for. On a person's turn it only gives hints.
   claim before computer.choose(position, strength, _) {
-    strength == if is_human(humans, position.turn()) { Level.hard } else { level }
+    strength == if is_human(start.humans, position.turn()) { Level.hard } else { start.level }
   }
 
   for line in legend { Console.print(line) }
 
-  var played = History(start), input = io.stdin()
-  while not played.now().is_over() {
-    now = played.now()
-    is_asked = is_human(humans, now.turn())
-    if is_asked or (humans is :neither and now.turn() is :party) { show(now) }
+  var kept = start, input = io.stdin()
+  while not kept.played.now().is_over() {
+    now = kept.played.now()
+    is_asked = is_human(kept.humans, now.turn())
+    if is_asked or (kept.humans is :neither and now.turn() is :party) { show(now) }
 
     swing = if is_asked {
-      ask(played, edit input) else break
+      ask(kept, edit input, edit saver) else break
     } else {
-      computer.choose(now, level, edit rng)
+      computer.choose(now, kept.level, edit rng)
     }
 
-    played.add(swing)
-    print_lines(report.turn(now, swing, played.now()))
+    kept.played.add(swing)
+    print_lines(report.turn(now, swing, kept.played.now()))
+    saver.keep_current(kept.text()) catch refusal { Console.print(refusal.message()) }
   }
 
-  if played.now().ending() is some(ending) {
-    show(played.now())
+  end = kept.played.now()
+  if end.ending() is some(ending) {
+    show(end)
     Console.print(report.verdict(ending))
   } else {
     Console.print("The wedding is postponed. Goodbye!")

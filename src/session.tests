@@ -1,6 +1,8 @@
 // These tests play from positions of their own, so they don't depend on how towns are dealt.
 import system { FakeStdin, FakeStdout }
 import ./fixtures { above, dawdle, endgame, island, midgame, span, spans }
+import ./history { History }
+import ./record { Humans }
 
 fn transcript(
   start: Game,
@@ -9,9 +11,9 @@ fn transcript(
   level: Level = :normal,
   seed: Int = 0,
 ) -> Text {
-  var rng = random.new(seed)
+  var rng = random.new(seed), saver = Saver()
   with Stdin = FakeStdin.new(typed), Console = FakeStdout.new() {
-    play(start, humans, level, edit rng)
+    play(Record { town: 0, humans, level, played: History(start) }, edit rng, edit saver)
     Console.out.utf8_lossy()
   }
 }
