@@ -1,4 +1,4 @@
-// wedding [--play SIDE] [--level LEVEL] [--town NUMBER]
+// wedding [--play SIDE] [--level LEVEL] [--town NUMBER] [--save FILE]
 import cli
 import io
 import random
@@ -16,10 +16,16 @@ data Options {
   play: Humans = :party,   // your side
   level: Level = :normal,  // how well the computer plays
   town: u64?,              // which town to play in, or else a random one
+  save: cli.File?,         // keep the game's record in this file, after every swing
 }
 
 Options is cli.Cli {
-  play as "--play", level as "--level", town as "--town NUMBER"
+  play as "--play", level as "--level", town as "--town NUMBER", save as "--save FILE"
+}
+
+fn give_up(reason: Str) -> u8 {
+  io.print_error("wedding: {reason}")
+  1
 }
 
 fn main() -> u8 {
@@ -31,11 +37,16 @@ fn main() -> u8 {
 
   options = cli.read<Options>("wedding") catch e { return cli.report(e) }
   number = options.town else u64(Random.below(random_towns))
-  Console.print("SWING BRIDGE WEDDING, town {number}")
-
   var rng = random.new(number), saver = Saver()
   played = History(deal.even_town(edit rng))
   start = Record { town: number, humans: options.play, level: options.level, played }
+  if options.save is some(file) {
+    saver.start(file.text(), file.path(), start.text()) catch refusal {
+      return give_up(refusal.message())
+    }
+  }
+
+  Console.print("SWING BRIDGE WEDDING, town {number}")
   session.play(start, edit rng, edit saver) catch e { return io.report(1, "wedding: {e}") }
 
   0

@@ -1,6 +1,9 @@
 // These tests run the real main on a simulated machine. A town is chosen by a trial game, so a
 // change to the rules or to the computer's play can change town 7.
-import server/scenarios { read_file, run_command, write_file }
+import sim
+import server/scenarios {
+  CommandResult, becomes_true, read_file, run_command, start_command, write_file,
+}
 
 // The first six lines that a game in town 7 is saved with.
 fn opening(play: Str, level: Str = "normal") -> Text {
@@ -158,5 +161,64 @@ test "saving costs no turn, and keeps the computer's reply without changing it" 
     asked_again = "Saving to game.\nRound 1 of 20. Your swing, Best Man?\n"
     expect saved.replace(asked_again, "") == output("--level easy", "c4 \\\n")
     expect read_file("game") == opening("party", "easy") + "C4 \\\nE4 -\n"
+  })
+}
+
+test "--save is silent, and keeps everything from the opening to the last swing" with scenarios {
+  with_game(() => {
+    expect output("--save unplayed") == output("")
+    expect read_file("unplayed") == opening("party")
+
+    typed = "b1 l\nf1 l\n".repeat(20)
+    expect output("--play both --save whole", typed) == output("--play both", typed)
+    expect read_file("whole")
+      == opening("both") + "B1 |\nF1 |\nB1 \\\nF1 \\\nB1 -\nF1 -\nB1 /\nF1 /\n".repeat(5)
+  })
+}
+
+test "a --save that can't start stops the program before it prints anything" with scenarios {
+  with_game(() => {
+    write_file("notes", "Buy flowers.\n")
+    (name, reason) = each(("notes", "it already exists"), ("no/game", "no such file or folder"))
+    expect run_command("--town 7 --save {name}")
+      == CommandResult { exit_code: 1, stderr: "wedding: Can't save to {name}: {reason}.\n" }
+    expect read_file("notes") == "Buy flowers.\n"
+  })
+}
+
+test "a save that fails during play is reported, and the next one catches up" with scenarios {
+  with_game(() => {
+    run = start_command("--town 7 --play both --save game")
+    expect becomes_true(1s, () => run.stdout().ends_with("Best Man?\n"))
+
+    scenarios.set_disk_fault(:full)
+    run.type_text("c2 -\n")
+    expect becomes_true(1s, () => run.stdout().ends_with("Harbormaster?\n"))
+    expect run.stdout().contains("onto D4.\nCan't save to game: the disk is full.\n")
+    expect read_file("game") == opening("both")
+
+    scenarios.set_disk_fault(:ok)
+    run.type_text("c1 -\nquit\n")
+    expect run.wait_for_exit(1s) == 0
+    expect read_file("game") == opening("both") + "C2 -\nC1 -\n"
+  })
+}
+
+test "a kill, a power cut or a failing disk never leaves half a record" with scenarios {
+  set_time_limit(300s)
+  with_game(() => {
+    simulate(() => {
+      _ = run_command("--town 7 --play both --save game", input: "c2 -\n")
+    })
+
+    saved = read_file("game")
+    expect saved is none or saved == opening("both") or saved == opening("both") + "C2 -\n"
+  })
+}
+
+test "of two games that start saving to one name at once, only one gets it" with scenarios {
+  set_time_limit(300s)
+  with_game(() => {
+    scenarios.check_concurrent("--town 7 --play both --save game", "--town 7 --save game")
   })
 }
