@@ -246,3 +246,9 @@ pub fn choose(now: Game, level: Level, edit rng: Rng) -> Swing {
   rng.shuffle(edit swings)
   best_swing(now, swings.first_items(level.breadth), level.depth)
 }
+
+// Uses up the random numbers that `choose` would, for a swing that has been made already.
+pub fn skip_turn(now: Game, edit rng: Rng) {
+  var swings = allowed_swings(now)
+  if not swings.any(swing => wins_at_once(now, swing)) { rng.shuffle(edit swings) }
+}

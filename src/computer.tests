@@ -111,3 +111,19 @@ test "hard sees what normal misses, and easy overlooks some swings altogether" {
   expect seeds.all(seed => reply(now, :normal, seed).is_locked(obvious))
   expect 0 < seeds.count(seed => reply(now, :easy, seed).is_locked(obvious)) < seeds.size
 }
+
+fn expect_same_draws(now: Game, level: Level, seed: Int) {
+  var chosen = random.new(seed), skipped = random.new(seed)
+  _ = choose(now, level, edit chosen)
+  skip_turn(now, edit skipped)
+  expect chosen.next() == skipped.next()
+}
+
+test "skipping a turn uses the same random numbers as choosing" (now: Game, seed: Int) {
+  if not now.is_over() { expect_same_draws(now, :easy, seed) }
+}
+
+test "that holds at every level, and when there's a win to take" {
+  now = each(midgame(), endgame(spans(:rising, "C2|"), span("C2"), above("A4")))
+  expect_same_draws(now, each(Level.all), 1)
+}

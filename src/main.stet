@@ -1,4 +1,4 @@
-// wedding [--play SIDE] [--level LEVEL] [--town NUMBER] [--save FILE]
+// wedding [--play SIDE] [--level LEVEL] [--town NUMBER | --load FILE] [--save FILE]
 import cli
 import io
 import random
@@ -13,14 +13,31 @@ const random_towns = 100_000  // few enough that a number is easy to type again
 
 // Swing Bridge Wedding: reunite the party, or get the barges to sea.
 data Options {
-  play: Humans = :party,   // your side
-  level: Level = :normal,  // how well the computer plays
-  town: u64?,              // which town to play in, or else a random one
-  save: cli.File?,         // keep the game's record in this file, after every swing
-}
+  play: Humans?,    // your side, or else the record's, or party
+  level: Level?,    // how well the computer plays, or else as in the record, or normal
+  town: u64?,       // which town to play in, or else a random one
+  load: cli.File?,  // carry on the game in this record
+  save: cli.File?,  // keep the game's record in this file, after every swing
+} where town is none or load is none, "--town can't be used with --load"
 
 Options is cli.Cli {
-  play as "--play", level as "--level", town as "--town NUMBER", save as "--save FILE"
+  play as "--play",
+  level as "--level",
+  town as "--town NUMBER",
+  load as "--load FILE",
+  save as "--save FILE"
+}
+
+data CannotLoad { reason: Text }
+
+fn load(file: cli.File, edit saver: Saver) -> Record {
+  contents = io.read(file.path()) catch e { fail CannotLoad { reason: "{e.reason}." } }
+  loaded = record.parse(contents) catch bad {
+    fail CannotLoad { reason: "line {bad.number}: {bad.reason}" }
+  }
+
+  saver.adopt(file.path(), contents)
+  loaded
 }
 
 fn give_up(reason: Str) -> u8 {
@@ -29,17 +46,31 @@ fn give_up(reason: Str) -> u8 {
 }
 
 fn main() -> u8 {
-  claim before session.play(start, _, _) {
+  claim before session.play(start, _, _, _) {
     any cli.read<Options>(_, _, _, _, _) returned asked {
       start.humans == asked.play and start.level == asked.level
     }
   }
 
   options = cli.read<Options>("wedding") catch e { return cli.report(e) }
-  number = options.town else u64(Random.below(random_towns))
-  var rng = random.new(number), saver = Saver()
-  played = History(deal.even_town(edit rng))
-  start = Record { town: number, humans: options.play, level: options.level, played }
+  var saver = Saver(), loaded: Record? = none
+  if options.load is some(file) {
+    loaded = load(file, edit saver) catch e {
+      return give_up("Can't load {file.text()}: {e.reason}")
+    }
+  }
+
+  // A loaded game's town is dealt too, since the computer draws on from where the deal left off.
+  number = loaded?.town else options.town else u64(Random.below(random_towns))
+  var rng = random.new(number)
+  dealt = deal.even_town(edit rng)
+  start = Record {
+    town: number,
+    humans: options.play else loaded?.humans else :party,
+    level: options.level else loaded?.level else :normal,
+    played: loaded?.played else History(dealt),
+  }
+
   if options.save is some(file) {
     saver.start(file.text(), file.path(), start.text()) catch refusal {
       return give_up(refusal.message())
@@ -47,7 +78,9 @@ fn main() -> u8 {
   }
 
   Console.print("SWING BRIDGE WEDDING, town {number}")
-  session.play(start, edit rng, edit saver) catch e { return io.report(1, "wedding: {e}") }
+  session.play(start, edit rng, edit saver, is_loaded: loaded is not none) catch e {
+    return io.report(1, "wedding: {e}")
+  }
 
   0
 }

@@ -14,8 +14,10 @@ fn opening(play: Str, level: Str = "normal") -> Text {
 
 fn with_game(scene: fn()) { scenarios.run(main, autostart: false, scene) }
 
-fn output(options: Str, input: Str = "") -> Text {
-  run = run_command("--town 7 {options}", input: input)
+fn output(options: Str, input: Str = "") -> Text { succeed("--town 7 {options}", input) }
+
+fn succeed(options: Str, input: Str = "") -> Text {
+  run = run_command(options, input: input)
   expect run.exit_code == 0 and run.stderr == ""
   run.stdout
 }
@@ -122,7 +124,7 @@ test "each level plays a game of its own, and the usual level is normal" with sc
 
 test "a wrong option is refused" with scenarios {
   with_game(() => {
-    for options in ["--play vicar", "--level 3", "--town -1", "--town x"] {
+    for options in ["--play vicar", "--level 3", "--town -1", "--town x", "--town 7 --load game"] {
       expect run_command(options).exit_code == 2
     }
   })
@@ -220,5 +222,182 @@ test "of two games that start saving to one name at once, only one gets it" with
   set_time_limit(300s)
   with_game(() => {
     scenarios.check_concurrent("--town 7 --play both --save game", "--town 7 --save game")
+  })
+}
+
+// The ticket's opening for town 7, which lists the barges from west to east.
+fn handwritten(play: Str, level: Str, swings: Str) -> Text {
+  opening(play, level).replace("E1 B1 C1 D1", "B1 C1 D1 E1") + swings
+}
+
+// What's printed after the title and the legend, without the maps.
+fn story(printed: Str) -> List<Text> {
+  printed.lines()[4..]
+    .filter(line => line.starts_with("  Round") or not (line.is_empty() or line.starts_with(" ")))
+    .map(line => "{line}")
+}
+
+test "a loaded game shows its history, keeps its locks, and can be saved over" with scenarios {
+  with_game(() => {
+    unbroken = output("--play both --save 'My Game.txt'", "c2 -\nc1 -\n")
+    loaded = succeed("--load 'My Game.txt' --save 'My Game.txt'", "c1 right\nc2 \\\nc2 /\nquit\n")
+    expect loaded.lines()[..4] == unbroken.lines()[..4]
+    expect story(loaded) == [
+      "  Round 1, Best Man: C2 - (party 9, barges 11)",
+      "  Round 1, Harbormaster: C1 - (party 9, barges 8)",
+      "Swings still needed: party 9, barges 8.",
+      "Round 2 of 20. Your swing, Best Man?",
+      "C1 was just swung, and is locked for this turn.",
+      "Round 2 of 20. Your swing, Best Man?",
+      "You can't take back your last swing, but C2 can swing on.",
+      "Round 2 of 20. Your swing, Best Man?",
+      "The Best Man swings C2 to / (making a street).",
+      "The Bride steps off A1 to the southeast.",
+      "The Groom steps off F2 to the northwest.",
+      "The Piper steps off D4 to the northwest.",
+      "Swings still needed: party 8, barges 10.",
+      "Round 2 of 20. Your swing, Harbormaster?",
+      "The wedding is postponed. Goodbye!",
+    ]
+    expect read_file("My Game.txt") == opening("both") + "C2 -\nC1 -\nC2 /\n"
+  })
+}
+
+test "loading alone writes nothing, and save then writes the settings in force" with scenarios {
+  with_game(() => {
+    write_file("game", "# Mine\n" + opening("party"))
+    expect succeed("--load game --play both", "c2 -\n").contains("rules.\n  No swings yet.\n")
+    expect read_file("game") == "# Mine\n" + opening("party")
+
+    _ = succeed("--load game --play both --level easy", "c2 -\nsave ./game\n")
+    expect read_file("game") == opening("both", "easy") + "C2 -\n"
+  })
+}
+
+test "the computer's replies carry on as they would have" with scenarios {
+  with_game(() => {
+    write_file("game", handwritten("party", "easy", "C4 \\\nE4 -\nB4 /\n"))
+    later = "F3 /\nE3 \\\nA3 /\n"
+    loaded = succeed("--load game", later)
+    expect story(loaded).filter(line => line.starts_with("The Harbormaster")) == [
+      "The Harbormaster swings E2 to | (opening a channel).",
+      "The Harbormaster swings C1 to | (opening a channel).",
+      "The Harbormaster swings C4 to | (opening a channel).",
+      "The Harbormaster swings D2 to - (opening a channel).",
+    ]
+    expect output("--level easy", "C4 \\\nB4 /\n{later}").ends_with(after_history(loaded))
+  })
+}
+
+fn after_history(printed: Str) -> Text {
+  lines = printed.lines()
+  last = lines.find_last_where(line => line.starts_with("  Round")) else panic("no history")
+  lines[last + 1..].join("\n") + "\n"
+}
+
+test "a game goes on the same from any swing, with the settings that override its record"
+    with scenarios {
+  set_time_limit(120s)
+  with_game(() => {
+    unbroken = output("--play neither --level easy --save whole")
+    whole = read_file("whole") else panic("the game wasn't saved")
+    swings = whole.lines()[6..]
+    for kept in [1, 2, 9, swings.size - 1] {
+      write_file("part", opening("both", "hard") + swings[..kept].join("\n"))
+      loaded = succeed("--load part --play neither --level easy --save part")
+      expect unbroken.ends_with(after_history(loaded))
+      expect read_file("part") == whole
+    }
+  })
+}
+
+test "a puzzle's opening counts, whatever its town would deal" with scenarios {
+  with_game(() => {
+    write_file(
+      "puzzle.txt",
+      """
+        # The Best Man wins with his next swing.
+        Town 7
+        play party
+        level  easy
+
+        bridges ////// ////// ////// //////
+        guests 4,3 4,3 c2 c2
+        barges sea c2 SEA f4
+
+        c2r
+        F4 left
+        """,
+    )
+    expect story(succeed("--load puzzle.txt --play barges")) == [
+      "  Round 1, Best Man: C2 - (party 1, barges 5)",
+      "  Round 1, Harbormaster: F4 | (party 1, barges 4)",
+      `The Best Man swings C2 to \ (making a street).`,
+      "The Vicar and Piper ride around with it.",
+      "The Vicar and Piper step off C2 into the church!",
+      "Swings still needed: party 0, barges 3.",
+      "The party is together at last. The Best Man wins!",
+    ]
+  })
+}
+
+// How the computer played itself in town 7, before games could be saved.
+fn drawn_game() -> Text {
+  rows = [
+    `C4 \, C2 -, E3 \, C1 -, C2 \, C3 |, C1 \, B1 -, C3 \, B2 -`,
+    `B4 /, B3 |, B2 /, B4 -, B3 \, C4 -, C3 -, D2 |, D3 -, D1 -`,
+    `D2 /, C3 \, F3 /, E3 |, C3 |, E4 |, E3 \, C3 \, E4 /, E2 -`,
+    `C3 |, E1 -, C3 /, E3 |, E1 /, E4 -, E3 \, D2 -, D3 \, E3 |`,
+  ]
+  rows.join(", ").replace(", ", "\n") + "\n"
+}
+
+test "a town's number gives the game that it always has" with scenarios {
+  with_game(() => {
+    _ = output("--play neither --save game")
+    expect read_file("game") == opening("neither") + drawn_game()
+  })
+}
+
+test "a finished game shows its history, its last map and its verdict" with scenarios {
+  with_game(() => {
+    write_file("game", handwritten("neither", "normal", drawn_game()))
+    loaded = succeed("--load game")
+    expect story(loaded)[38..] == [
+      `  Round 20, Best Man: D3 \ (party 1, barges 2)`,
+      "  Round 20, Harbormaster: E3 | (party 1, barges 1)",
+      "Swings still needed: party 1, barges 1.",
+      "DONG! The bell rings with both sides level. It's a draw.",
+    ]
+    expect loaded.count("THE SEA") == 1
+    expect output("--play neither").ends_with(after_history(loaded))
+  })
+}
+
+fn expect_refused(options: Str, reason: Str) {
+  expect run_command("--load game --save copy {options}")
+    == CommandResult { exit_code: 1, stderr: "wedding: Can't load game: {reason}\n" }
+  expect read_file("copy") is none
+}
+
+test "a missing or bad record stops the program before it prints or saves anything" with scenarios {
+  with_game(() => {
+    expect_refused("", "no such file or folder.")
+    write_file("game", opening("both").replace("E1 B1 C1 D1", "sea sea sea sea"))
+    expect_refused("", "line 6: The barges are already at sea.")
+  })
+}
+
+test "of two games that save over one loaded file, the second leaves it alone" with scenarios {
+  with_game(() => {
+    write_file("game", opening("both"))
+    slower = start_command("--load game --save game")
+    expect becomes_true(1s, () => slower.stdout().ends_with("Best Man?\n"))
+    _ = succeed("--load game --save game", "c2 -\n")
+
+    slower.type_text("d1 |\nquit\n")
+    expect slower.wait_for_exit(1s) == 0
+    expect slower.stdout().contains("\nCan't save to game: it already exists.\n")
+    expect read_file("game") == opening("both") + "C2 -\n"
   })
 }

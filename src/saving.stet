@@ -18,6 +18,12 @@ pub type Saver {
 
 pub fn Saver.new() -> Saver { Saver {} }
 
+// Allows a file that has been loaded to be replaced. It isn't in use until it's named for saving.
+pub fn Saver.adopt(edit self, path: Path, contents: [u8]) {
+  @own_paths.push(path)
+  @own_contents.add(copy contents)
+}
+
 // Saves the record, and makes this the file in use. If it fails, the earlier file stays in use.
 pub fn Saver.start(edit self, name: Str, path: Path, record: Str) {
   target = Target { name, path }

@@ -28,6 +28,8 @@ fn show(now: Game) {
   Console.print(report.standing(now))
 }
 
+fn show_history(kept: Record) { print_lines(report.swings_so_far(kept.played), indent: "  ") }
+
 fn preview(now: Game, swing: Swing) {
   proved require now.allows(swing)
   claim before report.standing(shown) { shown == now.after(swing) }
@@ -79,20 +81,30 @@ fn ask(kept: Record, edit input: io.Reader, edit saver: Saver) -> Swing? {
       :hint => hint(now)
       :routes => print_lines(report.routes(now), indent: "  ")
       :map => show(now)
-      :history => print_lines(report.swings_so_far(kept.played), indent: "  ")
+      :history => show_history(kept)
       :help => Console.print(help)
       :quit => return none
     }
   }
 }
 
-pub fn play(start: Record, edit rng: Rng, edit saver: Saver) {
+// Leaves the generator as it would be if the game so far had been played with these settings.
+fn catch_up(kept: Record, edit rng: Rng) {
+  for position in kept.played.positions[..kept.played.swings.size] {
+    if not is_human(kept.humans, position.turn()) { computer.skip_turn(position, edit rng) }
+  }
+}
+
+// `rng` is as it was at the opening, however many swings have been made since.
+pub fn play(start: Record, edit rng: Rng, edit saver: Saver, is_loaded: Bool = false) {
   // The computer plays at the level that was asked for. On a person's turn it only gives hints.
   claim before computer.choose(position, strength, _) {
     strength == if is_human(start.humans, position.turn()) { Level.hard } else { start.level }
   }
 
   for line in legend { Console.print(line) }
+  if is_loaded { show_history(start) }
+  catch_up(start, edit rng)
 
   var kept = start, input = io.stdin()
   while not kept.played.now().is_over() {
