@@ -27,3 +27,20 @@ pub fn History.add(edit self, swing: Swing) {
   @positions.push(next)
   @swings.push(swing)
 }
+
+// The game as it stood when this round began, or none if it never got that far while still in play.
+pub fn History.before_round(self, round: Int) -> History? {
+  claim (result is not none)
+    == (1 <= round
+      and 2 * (round - 1) <= @swings.size
+      and not @positions[2 * (round - 1)].is_over())
+  claim if result is some(earlier) {
+    earlier.swings == @swings[..2 * (round - 1)]
+      and earlier.positions == @positions[..2 * round - 1]
+  }
+
+  if round < 1 or round > @swings.size / 2 + 1 { return none }
+  count = 2 * (round - 1)
+  if @positions[count].is_over() { return none }
+  History { positions: @positions[..=count], swings: @swings[..count] }
+}

@@ -1,4 +1,4 @@
-// wedding [--play SIDE] [--level LEVEL] [--town NUMBER | --load FILE] [--save FILE]
+// wedding [--play SIDE] [--level LEVEL] [--town NUMBER | --load FILE [--round N]] [--save FILE]
 import cli
 import io
 import random
@@ -17,23 +17,34 @@ data Options {
   level: Level?,    // how well the computer plays, or else as in the record, or normal
   town: u64?,       // which town to play in, or else a random one
   load: cli.File?,  // carry on the game in this record
+  round: Int?,      // with --load, go back to the start of this round
   save: cli.File?,  // keep the game's record in this file, after every swing
-} where town is none or load is none, "--town can't be used with --load"
+}
+  where town is none or load is none, "--town can't be used with --load",
+    round is none or load is not none, "--round needs --load"
 
 Options is cli.Cli {
   play as "--play",
   level as "--level",
   town as "--town NUMBER",
   load as "--load FILE",
+  round as "--round N",
   save as "--save FILE"
 }
 
 data CannotLoad { reason: Text }
 
-fn load(file: cli.File, edit saver: Saver) -> Record {
+fn load(file: cli.File, round: Int?, edit saver: Saver) -> Record {
   contents = io.read(file.path()) catch e { fail CannotLoad { reason: "{e.reason}." } }
   loaded = record.parse(contents) catch bad {
     fail CannotLoad { reason: "line {bad.number}: {bad.reason}" }
+  }
+
+  // Saving a game that has gone back would lose its later swings, so that file isn't adopted.
+  if round is some(number) {
+    played = loaded.played.before_round(number)
+      else fail CannotLoad { reason: "the game didn't reach round {number}." }
+    return Record { ..loaded, played }
   }
 
   saver.adopt(file.path(), contents)
@@ -55,7 +66,7 @@ fn main() -> u8 {
   options = cli.read<Options>("wedding") catch e { return cli.report(e) }
   var saver = Saver(), loaded: Record? = none
   if options.load is some(file) {
-    loaded = load(file, edit saver) catch e {
+    loaded = load(file, options.round, edit saver) catch e {
       return give_up("Can't load {file.text()}: {e.reason}")
     }
   }

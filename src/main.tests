@@ -124,7 +124,15 @@ test "each level plays a game of its own, and the usual level is normal" with sc
 
 test "a wrong option is refused" with scenarios {
   with_game(() => {
-    for options in ["--play vicar", "--level 3", "--town -1", "--town x", "--town 7 --load game"] {
+    for options in [
+      "--play vicar",
+      "--level 3",
+      "--town -1",
+      "--town x",
+      "--town 7 --load game",
+      "--round 2",
+      "--load game --round x",
+    ] {
       expect run_command(options).exit_code == 2
     }
   })
@@ -399,5 +407,55 @@ test "of two games that save over one loaded file, the second leaves it alone" w
     expect slower.wait_for_exit(1s) == 0
     expect slower.stdout().contains("\nCan't save to game: it already exists.\n")
     expect read_file("game") == opening("both") + "C2 -\n"
+  })
+}
+
+test "--round goes back, and the file that it came from can't be saved over" with scenarios {
+  with_game(() => {
+    whole = opening("both") + "C2 -\nC1 -\nC2 /\n"
+    write_file("My Game.txt", whole)
+    typed = "save My Game.txt\nhistory\nsave retry\nquit\n"
+    expect story(succeed("--load 'My Game.txt' --round 2", typed)) == [
+      "  Round 1, Best Man: C2 - (party 9, barges 11)",
+      "  Round 1, Harbormaster: C1 - (party 9, barges 8)",
+      "Swings still needed: party 9, barges 8.",
+      "Round 2 of 20. Your swing, Best Man?",
+      "Can't save to My Game.txt: it already exists.",
+      "Round 2 of 20. Your swing, Best Man?",
+      "  Round 1, Best Man: C2 - (party 9, barges 11)",
+      "  Round 1, Harbormaster: C1 - (party 9, barges 8)",
+      "Round 2 of 20. Your swing, Best Man?",
+      "Saving to retry.",
+      "Round 2 of 20. Your swing, Best Man?",
+      "The wedding is postponed. Goodbye!",
+    ]
+    expect run_command("--load 'My Game.txt' --round 2 --save './My Game.txt'").exit_code == 1
+    expect read_file("My Game.txt") == whole
+    expect read_file("retry") == opening("both") + "C2 -\nC1 -\n"
+  })
+}
+
+test "the computer plays the same game again from an earlier round" with scenarios {
+  with_game(() => {
+    whole = opening("neither") + drawn_game()
+    write_file("game", whole)
+    _ = succeed("--load game --round {each(1, 12, 20)} --save again")
+    expect read_file("again") == whole
+  })
+}
+
+test "--round needs a round that was reached, in a record that's good to the end" with scenarios {
+  with_game(() => {
+    write_file("game", handwritten("both", "normal", "C2 -\nC1 -\n"))
+    for round in [0, 3] {
+      expect_refused("--round {round}", "the game didn't reach round {round}.")
+    }
+
+    swings = "C2 -\nC1 -\n# The Best Man thinks again.\nC2 \\\n"
+    write_file("game", handwritten("both", "normal", swings))
+    expect_refused(
+      "--round 1",
+      "line 10: You can't take back your last swing, but C2 can swing on.",
+    )
   })
 }
