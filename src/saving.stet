@@ -47,7 +47,9 @@ fn Saver.save(edit self, target: Target, record: Str) {
 
 fn Saver.write(self, path: Path, record: Str) {
   if not io.exists(path) { return io.save_new(path, record) }
-  if not @is_own_path(path) { fail io.error(path, :exists) }
+
+  // A game can be loaded from a pipe, but reading that again would wait forever.
+  if io.stat(path)?.kind != :file or not @is_own_path(path) { fail io.error(path, :exists) }
 
   seen = file_changes.snapshot(path)
   if seen.bytes is some(found) and not @own_contents.has(found) { fail io.error(path, :exists) }

@@ -1,0 +1,31 @@
+#!/bin/sh
+# Saves and loads real files with the built program, $PROGRAM. It runs in an empty folder.
+set -e
+
+# A game at the deepest search goes on the same from a record that's cut short.
+"$PROGRAM" --town 7 --play neither --level hard --save whole > unbroken
+head -n 17 whole > part
+"$PROGRAM" --load part --save part > resumed
+cmp part whole
+tail -n +16 resumed > expected
+tail -n "$(wc -l < expected)" unbroken | cmp - expected
+
+# A record can come through a pipe, which is never saved over. Nor is a device.
+mkfifo pipe
+head -n 6 whole > pipe &
+printf 'save pipe\nsave /dev/null\n' | timeout 60 "$PROGRAM" --load pipe --play both > transcript
+test "$(grep -c "^Can't save to .*: it already exists\.$" transcript)" = 2
+test -p pipe
+
+# A typed name can be any path.
+mkdir folder
+(cd folder && printf 'save ../up\nsave %s/absolute\n' "$PWD" | "$PROGRAM" --town 7 > transcript)
+cmp up folder/absolute
+
+# A huge record's lines are all counted, and one that isn't text is just a bad line.
+{ head -n 6 whole; yes '# comment' | head -n 2000000; printf '\377\376\n'; } > huge
+status=0
+"$PROGRAM" --load huge > transcript 2> errors || status=$?
+test "$status" = 1
+test ! -s transcript
+grep 'line 2000007:' errors
