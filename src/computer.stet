@@ -252,3 +252,14 @@ pub fn skip_turn(now: Game, edit rng: Rng) {
   var swings = allowed_swings(now)
   if not swings.any(swing => wins_at_once(now, swing)) { rng.shuffle(edit swings) }
 }
+
+// Whatever the level, skipping a turn leaves the generator just as playing it does.
+pub fn skipping_draws_the_same(now: Game, level: Level, rng: Rng) -> ProofOnly<Bool> {
+  proved require not now.is_over()
+  claim result
+
+  var chosen = copy rng, skipped = copy rng
+  _ = choose(now, level, edit chosen)
+  skip_turn(now, edit skipped)
+  proof_only(identical(chosen, skipped))
+}

@@ -1,5 +1,6 @@
 // wedding [--play SIDE] [--level LEVEL] [--town NUMBER | --load FILE [--round N]] [--save FILE]
 import cli
+import file_changes
 import io
 import random
 import ./computer { Level }
@@ -32,6 +33,9 @@ Options is cli.Cli {
   save as "--save FILE"
 }
 
+// A file is only written in the two ways that are all or nothing, and that look before they write.
+claim never uses files except [files.read, io.save_new, file_changes.Snapshot.replace_if_unchanged]
+
 data CannotLoad { reason: Text }
 
 fn load(file: cli.File, round: Int?, edit saver: Saver) -> Record {
@@ -57,9 +61,24 @@ fn give_up(reason: Str) -> u8 {
 }
 
 fn main() -> u8 {
+  // The sides and the level are the command line's, or else the record's, or else the usual ones.
   claim before session.play(start, _, _, _) {
     any cli.read<Options>(_, _, _, _, _) returned asked {
-      start.humans == asked.play and start.level == asked.level
+      if asked.load is none {
+        start.humans == (asked.play else :party) and start.level == (asked.level else :normal)
+      } else {
+        any record.parse(_) returned kept {
+          start.humans == (asked.play else kept.humans)
+            and start.level == (asked.level else kept.level)
+        }
+      }
+    }
+  }
+
+  // No file is adopted but the one that was loaded, and that only without --round.
+  claim before Saver.adopt(_, path, _) {
+    any cli.read<Options>(_, _, _, _, _) returned asked {
+      asked.round is none and asked.load is some(file) and identical(path, file.path())
     }
   }
 

@@ -46,6 +46,12 @@ fn Saver.save(edit self, target: Target, record: Str) {
 }
 
 fn Saver.write(self, path: Path, record: Str) {
+  // It only replaces a file at one of this run's paths, which holds what this run saved or loaded.
+  claim before file_changes.Snapshot.replace_if_unchanged(seen, replaced, _, _) {
+    (seen.bytes is none or (seen.bytes is some(found) and @own_contents.has(found)))
+      and any Saver.is_own_path(_, checked) returned true { identical(checked, replaced) }
+  }
+
   if not io.exists(path) { return io.save_new(path, record) }
 
   // A game can be loaded from a pipe, but reading that again would wait forever.
