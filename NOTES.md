@@ -34,11 +34,11 @@
 - A hint is what hard would play, whatever the computer's level.
 - A refused line, `try`, `routes`, `hint`, `map`, `help`, `history` and `save` cost no turn, and don't change the computer's play.
 - `quit` or the end of input leaves the game with no winner, and exits with 0. Nothing is saved unless `save` or `--save` has named a file.
-- An existing file is only replaced if this run saved it, or loaded it without `--round`, by whatever name or link. If the file in use is removed, the next swing makes it again.
-- A save that fails after a swing is reported, and tried again after the next. Any `save FILE` that fails leaves the earlier file in use, and `save` with no name is an unknown command.
+- A file that this run may replace can be named by any path or link to it. A pipe or a device is never saved over. If the file in use is removed, the next swing makes it again.
+- A save that fails after a swing is tried again after the next. `save` with no name is an unknown command.
 - Saving writes the record afresh, so a loaded file loses its comments. The barges keep the order that they were dealt or read in, since their voyages are told in that order.
-- A record is checked whole, even with `--round`. Its line numbers count blank lines and comments, and if it stops short, the bad line is the one after its last.
+- A record's line numbers count blank lines and comments, and if it stops short, the bad line is the one after its last.
 - In a record, extra spaces may go around words, but not inside a place such as `4,3` or a row of bridges.
-- A record's opening counts, whatever its town's number would deal. The number still seeds the computer's play.
+- In a handwritten record, the town's number still seeds the computer's play.
 - With `--play` or `--level`, a loaded game goes on as if it had had those settings from the start.
 - A `--round` below 1 is a round not reached, and exits with 1.

@@ -47,6 +47,48 @@ Swing a bridge by typing `c2 left` or `c2 right`, or the shape that you want, as
 `try c2 left` says what a swing would do, and `history` lists the swings so far, with the standing
 after each. There are also `routes`, `hint`, `map`, `help` and `quit`.
 
+## Keeping a game
+
+    tmp/main --save game.txt                      # save from the start
+    tmp/main --load game.txt --save game.txt      # carry on, and keep saving
+    tmp/main --load game.txt --round 5            # try again from the start of round 5
+    tmp/main --load game.txt --play both          # --play and --level override the record
+
+**Saving.** Type `save FILE` on any of your turns. It writes the whole game, with the settings in
+force, and writes it again after every swing until you name another file. Neither `save` nor
+`history` costs a turn. An existing file is only replaced if this run saved it, or loaded it without
+`--round`, and nobody has changed it since. If a save fails, you're told why and play goes on, with
+the earlier file still in use.
+
+**Loading.** `--load` lists the swings so far and carries on, just as the unbroken game would have.
+A finished game shows its last map and verdict. Loading alone writes nothing. `--round N` keeps only
+the swings before round N, which the game must have reached while still in play.
+
+**A record** is a text file, so you can set a puzzle by writing one:
+
+    town 7
+    play party
+    level normal
+    bridges \/\/\/ /\\//\ -///|- /-|\/\
+    guests 1,1 7,3 6,1 5,5
+    barges B1 C1 D1 E1
+    C2 -
+    C1 -
+
+- Six lines, in this order, give the settings and the opening. The opening counts, whatever the
+  town's number would deal.
+- Bridges go row by row from the north. The Bride, Groom, Vicar and Piper are each on an island
+  (column,row from the northwest, so the church is `4,3`) or a span (`C2`). Each barge is above a
+  bridge, or at `sea`.
+- The swings follow, the Best Man's first, in any form that a player may type.
+- Letter case, extra spaces, blank lines and lines that start with `#` are ignored.
+
+The whole record is checked first. A malformed or missing line, an opening with a side already home,
+a forbidden swing or a swing after the end is refused: the program exits with 1, and gives the
+reason and the first bad line on standard error. It also exits with 1 for a file that can't be read,
+a round that wasn't reached, or a `--save` that can't start. `--town` with `--load`, or `--round`
+without it, is a usage error, and exits with 2.
+
 ## What's proved
 
 For every position and every allowed swing:
@@ -83,9 +125,22 @@ For every position and every allowed swing:
 - Otherwise no allowed swing scores better than its pick against best play, looking two swings
   ahead on normal and four on hard.
 - Its score puts a win above any lead in the routes, and above any win that's a round or more later.
-- It plays at the level that the command line asked for.
+- It plays at the level that the command line asked for, or else at the loaded record's, or normal.
 - A town is only dealt if its trial game ended with the party home, and the barges at most two
   swings from the sea.
+
+**Keeping a game**
+
+- Every swing in a game's history was allowed, and every position in it is the one that the swing
+  before led to, whether it was played or loaded. A loaded game opens on the Best Man's first turn,
+  with neither side home.
+- Going back to a round keeps exactly the swings before it, and is refused just when the game didn't
+  reach that round while still in play.
+- Passing over one of the computer's turns in a loaded game leaves its random numbers just as
+  playing that turn would have, at any level.
+- A file is only written by the library's two all-or-nothing saves: one that needs the name to be
+  free, and one that needs the file to be as it was just read. The second is only used on a file
+  whose path and contents the run has noted as its own. Loading with `--round` notes nothing.
 
 **Where the proofs stop**
 
@@ -94,6 +149,8 @@ For every position and every allowed swing:
 - Making a swing is proved to finish. Neither that nor the computer's choice can crash, short of
   running out of stack or memory. The other proofs are about calls that return.
 - They don't show that the score is a good guide to winning, or that a trial game makes a town fair.
+- They take the library's saves on trust. Those can miss a change that another program makes in the
+  instant before the file is replaced.
 - They say nothing of what's printed, except that any standing that `try` works out is the one after
   the swing.
 
@@ -105,7 +162,12 @@ For every position and every allowed swing:
   in its score.
 - The session: who is asked for each swing, that it's then the one made, that looking around costs
   no turn, and that `try` prints what the swing goes on to do.
-- The map (which shows each guest exactly once), the commentary, the verdict and the commands.
+- The map (which shows each guest exactly once), the commentary, the history, the verdict and the
+  commands.
+- That a record's text is written and read correctly, and that a refusal names the first bad line.
+- That a loaded game as a whole goes on as the unbroken one would.
+- That the file is saved after every swing, that the files which a run notes as its own are the ones
+  that it saved or loaded, and that a kill, a power cut or a failing disk leaves a whole record.
 - Where guests and barges start, and that a town's number gives the same game each time.
 - That the rest of the program neither crashes nor hangs. Its indexes and sums are checked at run
   time, where the compiler couldn't prove them safe.

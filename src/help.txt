@@ -29,3 +29,27 @@ WHAT TO TYPE
   history             list the swings so far, with the standing after each
   save FILE           write the game to FILE, and again after every swing
   map, help, quit
+
+KEEPING A GAME
+  Neither save nor history costs a turn. Saving goes to the file named last.
+  An existing file is only replaced if this run saved it, or loaded it without
+  --round. When you start the program:
+  --save FILE         save from the start
+  --load FILE         carry on a game, or look back over a finished one. Add
+                      --play or --level to override it, and --save to keep it
+  --round N           with --load, go back to the start of round N
+
+A RECORD is a text file, which you can write by hand to set a puzzle.
+    town 7
+    play party
+    level normal
+    bridges \/\/\/ /\\//\ -///|- /-|\/\
+    guests 1,1 7,3 6,1 5,5
+    barges B1 C1 D1 E1
+    C2 -
+  After those six lines come the swings, as you'd type them, the Best Man's
+  first. Bridges go row by row from the north. The Bride, Groom, Vicar and
+  Piper are each on an island (column,row from the northwest; the church is
+  4,3) or a span (C2). Each barge is above a bridge, or at sea. Letter case,
+  extra spaces, blank lines and lines that start with # are ignored. A record
+  that breaks a rule is refused, with its first bad line.

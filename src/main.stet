@@ -14,10 +14,10 @@ const random_towns = 100_000  // few enough that a number is easy to type again
 
 // Swing Bridge Wedding: reunite the party, or get the barges to sea.
 data Options {
-  play: Humans?,    // your side, or else the record's, or party
-  level: Level?,    // how well the computer plays, or else as in the record, or normal
+  play: Humans?,    // your side: party, unless a record says otherwise
+  level: Level?,    // how well the computer plays: normal, unless a record says otherwise
   town: u64?,       // which town to play in, or else a random one
-  load: cli.File?,  // carry on the game in this record
+  load: cli.File?,  // carry on the game in this record (type help in a game for its form)
   round: Int?,      // with --load, go back to the start of this round
   save: cli.File?,  // keep the game's record in this file, after every swing
 }

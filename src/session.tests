@@ -111,3 +111,11 @@ test "leaving ends the game with no winner" {
   expect printed.ends_with("Your swing, Harbormaster?\nThe wedding is postponed. Goodbye!\n")
   expect not printed.contains(" swings ")
 }
+
+test "the help fits the terminal, and its sample record loads" {
+  lines = help.lines()
+  expect lines.all(line => line.size < 80)
+
+  first = lines.find_where(line => line.trim() == "town 7") else panic("the help has no record")
+  expect record.parse(lines[first..first + 7].join("\n")).played.swings.size == 1
+}
