@@ -1,7 +1,7 @@
 # Notes
 
 ## Open questions about the spec
-- **Is a file still "saved by this run" once someone else has changed it?** Taken as no, the safer reading: it's left alone, and each save says that it already exists. That goes for a comment added by hand during play, too.
+None.
 
 ## Rules that must always hold
 1. A bridge never carries foot traffic and lets a barge through at the same time.
@@ -13,6 +13,9 @@
 7. A town's number keeps giving the same game.
 8. No record gets a swing past the rules.
 9. Saving never destroys another file, and never leaves half a record.
+10. A file that someone else has changed is left alone.
+11. Changing a setting never costs a turn, moves anything or frees a locked bridge.
+12. The computer only swings for a side that no person is playing, and at the level in force.
 
 ## Other rules
 - The Best Man swings first, and nobody may pass.
@@ -34,11 +37,14 @@
 - A hint is what hard would play, whatever the computer's level.
 - A refused line, `try`, `routes`, `hint`, `map`, `help`, `history` and `save` cost no turn, and don't change the computer's play.
 - `quit` or the end of input leaves the game with no winner, and exits with 0. Nothing is saved unless `save` or `--save` has named a file.
-- A file that this run may replace can be named by any path or link to it. A pipe or a device is never saved over. If the file in use is removed, the next swing makes it again.
-- A save that fails after a swing is tried again after the next. `save` with no name is an unknown command.
+- Any change that someone else makes to the file counts, even adding a comment or taking out the last swing. Each save then says that it already exists.
+- A file that this run may replace can be named by any path or link to it. A pipe or a device is never saved over. If the file in use is removed, the next swing or change of setting makes it again.
+- A save that fails after a swing or a change of setting is tried again after the next of either. The setting changes all the same. `save` with no name is an unknown command.
 - Saving writes the record afresh, so a loaded file loses its comments. The barges keep the order that they were dealt or read in, since their voyages are told in that order.
 - A record's line numbers count blank lines and comments, and if it stops short, the bad line is the one after its last.
 - In a record, extra spaces may go around words, but not inside a place such as `4,3` or a row of bridges.
 - In a handwritten record, the town's number still seeds the computer's play.
-- With `--play` or `--level`, a loaded game goes on as if it had had those settings from the start.
+- After `play` or `level`, or `--play` or `--level` with `--load`, the game goes on as if it had had those settings from the start. A record doesn't say when they changed, so rule 6 needs this.
+- `--round` goes back in the swings only, and keeps the record's latest settings.
+- The level can be set while people play both sides, and holds once the computer is given one.
 - A `--round` below 1 is a round not reached, and exits with 1.
