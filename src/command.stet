@@ -1,10 +1,14 @@
 // Reads a line that the player typed.
+import ./computer { Level }
 import ./game { Game, Swing }
 import ./town { Bridge, Heading, Spin }
+
+pub type Change = level(Level)
 
 pub type Command =
   | swing(Swing)
   | preview(Swing)
+  | change(Change)
   | save(name: Text)
   | hint
   | routes
@@ -18,6 +22,7 @@ pub type Mistake =
   | locked(Bridge)
   | taking_back(Bridge)
   | wrong_way(Bridge, lies_at: Heading)
+  | unknown_level
 
 pub fn Mistake.advice(self, now: Game) -> Text {
   match self {
@@ -29,6 +34,7 @@ pub fn Mistake.advice(self, now: Game) -> Text {
       ways = spins.map(spin => "{spin.name} to {heading.turned(spin).glyph}")
       "{bridge.name()} lies {heading.glyph} now. It can swing {ways.join(" or ")}"
     }
+    :unknown_level => "Type level and then easy, normal or hard."
   }
 }
 
@@ -57,9 +63,19 @@ pub fn parse_swing(text: Str, now: Game) -> Swing {
   swing
 }
 
+// What follows this verb, in lower case, or none if the line doesn't begin with that word.
+fn words_after(verb: Str, line: [u8]) -> Text? {
+  if not (try line.words().first()).equals_no_case_ascii(verb) { return none }
+  line.trim()[verb.size..].trim().utf8_lossy().lower_ascii()
+}
+
 pub fn parse(line: [u8], now: Game) -> Command {
   claim if succeeds and result is :swing(swing) | :preview(swing) {
     now.is_over() or now.allows(swing)
+  }
+
+  if words_after("level", line) is some(name) {
+    return :change(:level(Level.from_name(name) else fail Mistake.unknown_level))
   }
 
   typed = (line.utf8() else fail Mistake.unknown).trim()

@@ -23,6 +23,20 @@ test "a file's name keeps its capitals and inner spaces" {
   expect parse(each("save", "save  ", "saved a"), position()) fails :unknown
 }
 
+test "a level is named in any case, with any spaces" {
+  level = each(Level.all)
+  typed =
+    each("level {level.name}", "  LEVEL \t {level.name.upper_ascii()} ", "Level\t{level.name}")
+  expect parse(typed, position()) == :change(:level(level))
+}
+
+test "level with anything else after it, or nothing, has its own advice" {
+  typed = each("level", " Level ", "level 3", "level easy hard", "level both", "level é")
+  expect parse(typed, position()) fails :unknown_level
+  expect parse(concat(["level easy", [0xff]]), position()) fails :unknown_level
+  expect parse(each("levels", "leveleasy", "try level easy"), position()) fails :unknown
+}
+
 test "the bridge just swung is refused, whichever way" {
   expect parse(each("d3 left", "d3 right", "d3 /", "try d3 r"), position()) fails :locked(_)
 }

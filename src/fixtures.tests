@@ -46,9 +46,11 @@ pub fn dawdle(start: Game, turns: Int) -> Game {
   now
 }
 
-// It's the Harbormaster's turn. Opening D4 looks best, but four swings ahead, opening A2 is better.
-pub fn midgame() -> Game {
+pub fn before_midgame() -> Game {
   guests = [island(1, 0), island(5, 2), span("C3"), island(3, 2)]
   barges = [above("A2"), above("D3"), above("E1"), :at_sea]
-  dawdle(Game(spans(:rising, `B1\ C2| D3- E2\ A3| E4\`), guests, barges), 1)
+  Game(spans(:rising, `B1\ C2| D3- E2\ A3| E4\`), guests, barges)
 }
+
+// It's the Harbormaster's turn. Opening D4 looks best, but four swings ahead, opening A2 is better.
+pub fn midgame() -> Game { dawdle(before_midgame(), 1) }

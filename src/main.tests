@@ -459,3 +459,63 @@ test "--round needs a round that was reached, in a record that's good to the end
     )
   })
 }
+
+test "the level can be changed again and again, and the last one counts" with scenarios {
+  with_game(() => {
+    printed = output("", "c2 -\nlevel hard\n  LEVEL   Easy \na4 left\nf4 right\nquit\n")
+    expect story(printed)[8..] == [
+      "Swings still needed: party 9, barges 8.",
+      "Round 2 of 20. Your swing, Best Man?",
+      "The computer's level is now hard.",
+      "Round 2 of 20. Your swing, Best Man?",
+      "The computer's level is now easy.",
+      "Round 2 of 20. Your swing, Best Man?",
+      "The Best Man swings A4 to | (opening a channel).",
+      "The Bride steps off A1 to the southeast.",
+      "The Groom steps off F2 to the northwest.",
+      "The Piper steps off D4 to the northwest.",
+      "The Harbormaster swings E2 to - (opening a channel).",
+      "Swings still needed: party 9, barges 7.",
+      "Round 3 of 20. Your swing, Best Man?",
+      "The Best Man swings F4 to | (opening a channel).",
+      "The Bride steps onto B2.",
+      "The Groom steps onto E1.",
+      "The Piper steps onto D3.",
+      "The Harbormaster swings B1 to | (opening a channel).",
+      "A barge sails through B1 as far as C3.",
+      "Swings still needed: party 9, barges 6.",
+      "Round 4 of 20. Your swing, Best Man?",
+      "The wedding is postponed. Goodbye!",
+    ]
+    expect printed.count("THE SEA") == 4
+  })
+}
+
+test "a change is saved straight after its line, and holds even if that fails" with scenarios {
+  with_game(() => {
+    prompt = "Round 1 of 20. Your swing, Best Man?\n"
+    run = start_command("--town 7 --save game")
+    run.type_text("level easy\n")
+    expect becomes_true(1s, () => run.stdout().ends_with("now easy.\n{prompt}"))
+    expect read_file("game") == opening("party", "easy")
+
+    scenarios.set_disk_fault(:full)
+    run.type_text("level hard\n")
+    refused = "now hard.\nCan't save to game: the disk is full.\n{prompt}"
+    expect becomes_true(1s, () => run.stdout().ends_with(refused))
+    expect read_file("game") == opening("party", "easy")
+
+    // Naming the level that's in force saves too.
+    scenarios.set_disk_fault(:ok)
+    run.type_text("level hard\nquit\n")
+    expect run.wait_for_exit(1s) == 0
+    expect read_file("game") == opening("party", "hard")
+  })
+}
+
+test "a record can't change a setting among its swings" with scenarios {
+  with_game(() => {
+    write_file("game", opening("both") + "C2 -\nlevel easy\nC1 -\n")
+    expect_refused("", "line 8: Expected a swing, such as C2 left.")
+  })
+}

@@ -1,6 +1,6 @@
 // A game's record: its settings, its opening and its swings, and the text that they're kept as.
 import ./channels { Berth }
-import ./command
+import ./command { Change }
 import ./computer { Level }
 import ./game { Game, Side, barge_count, guest_count }
 import ./history { History }
@@ -18,6 +18,12 @@ pub table is_human(humans: Humans, side: Side) -> Bool {
 }
 
 pub data Record { town: u64, humans: Humans, level: Level, played: History }
+
+pub fn Record.apply(edit self, change: Change) {
+  match change {
+    :level(level) => @level = level
+  }
+}
 
 fn place_name(place: Place) -> Text {
   match place {

@@ -1,5 +1,6 @@
 // Puts a game into words: what a turn did, how the routes stand, and how it ended.
 import ./channels { Berth, Chart }
+import ./command { Change }
 import ./game { Ending, Game, Guest, Side, Swing }
 import ./history { History }
 import ./streets
@@ -126,6 +127,12 @@ pub fn routes(now: Game) -> List<Text> {
   })
 
   party + fleet + [standing(now)]
+}
+
+pub fn confirmation(change: Change) -> Text {
+  match change {
+    :level(level) => "The computer's level is now {level.name}."
+  }
 }
 
 pub table verdict(ending: Ending) -> Str {

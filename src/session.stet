@@ -2,7 +2,7 @@
 import io
 import random { Rng }
 import system
-import ./command
+import ./command { Change }
 import ./computer { Level }
 import ./game { Game, Swing, rounds_to_bell }
 import ./picture
@@ -58,10 +58,13 @@ fn save(kept: Record, name: Str, edit saver: Saver) {
   Console.print("Saving to {name}.")
 }
 
-// Answers commands until the player makes a swing. Returns none if they leave.
-fn ask(kept: Record, edit input: io.Reader, edit saver: Saver) -> Swing? {
+// Whatever alters the record.
+type Action = swing(Swing) | change(Change)
+
+// Answers commands until the player makes a swing or changes a setting. Returns none if they leave.
+fn ask(kept: Record, edit input: io.Reader, edit saver: Saver) -> Action? {
   require not kept.played.now().is_over()
-  claim if succeeds and result is some(swing) { kept.played.now().allows(swing) }
+  claim if succeeds and result is some(:swing(swing)) { kept.played.now().allows(swing) }
 
   now = kept.played.now()
   loop {
@@ -75,7 +78,8 @@ fn ask(kept: Record, edit input: io.Reader, edit saver: Saver) -> Swing? {
     }
 
     match typed {
-      :swing(swing) => return swing
+      :swing(swing) => return :swing(swing)
+      :change(change) => return :change(change)
       :preview(swing) => preview(now, swing)
       :save(name) => save(kept, name, edit saver)
       :hint => hint(now)
@@ -106,20 +110,31 @@ pub fn play(start: Record, edit rng: Rng, edit saver: Saver, is_loaded: Bool = f
   if is_loaded { show_history(start) }
   catch_up(start, edit rng)
 
-  var kept = start, input = io.stdin()
+  var kept = start, input = io.stdin(), is_new_turn = true
   while not kept.played.now().is_over() {
     now = kept.played.now()
     is_asked = is_human(kept.humans, now.turn())
-    if is_asked or (kept.humans is :neither and now.turn() is :party) { show(now) }
+    is_watched = kept.humans is :neither and now.turn() is :party
+    if is_new_turn and (is_asked or is_watched) { show(now) }
 
-    swing = if is_asked {
+    action: Action = if is_asked {
       ask(kept, edit input, edit saver) else break
     } else {
-      computer.choose(now, kept.level, edit rng)
+      :swing(computer.choose(now, kept.level, edit rng))
     }
 
-    kept.played.add(swing)
-    print_lines(report.turn(now, swing, kept.played.now()))
+    match action {
+      :swing(swing) => {
+        kept.played.add(swing)
+        print_lines(report.turn(now, swing, kept.played.now()))
+      }
+      :change(change) => {
+        kept.apply(change)
+        Console.print(report.confirmation(change))
+      }
+    }
+
+    is_new_turn = action is :swing(_)
     saver.keep_current(kept.text()) catch refusal { Console.print(refusal.message()) }
   }
 

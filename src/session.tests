@@ -1,6 +1,6 @@
 // These tests play from positions of their own, so they don't depend on how towns are dealt.
 import system { FakeStdin, FakeStdout }
-import ./fixtures { above, dawdle, endgame, island, midgame, span, spans }
+import ./fixtures { above, before_midgame, dawdle, endgame, island, midgame, span, spans }
 import ./history { History }
 import ./record { Humans }
 
@@ -28,6 +28,13 @@ fn answer(start: Game, typed: Str, level: Level = :normal) -> List<Text> {
 test "the computer plays at the level that was asked for" {
   (level, bridge) = each((Level.normal, "D4"), (:hard, "A2"))
   expect transcript(midgame(), :party, "", level).contains("The Harbormaster swings {bridge} ")
+}
+
+test "a typed level holds from the computer's next swing" {
+  // Swinging F4 leads to the midgame, in which normal and hard choose differently.
+  (level, bridge) = each((Level.normal, "D4"), (:hard, "A2"))
+  printed = transcript(before_midgame(), :party, "level {level.name}\nf4 r\n", each(Level.all))
+  expect printed.contains("The Harbormaster swings {bridge} ")
 }
 
 test "a watched game is the computer's own choices, one swing a turn, to the end" {
