@@ -1,9 +1,10 @@
 // Reads a line that the player typed.
 import ./computer { Level }
 import ./game { Game, Swing }
+import ./record { Humans }
 import ./town { Bridge, Heading, Spin }
 
-pub type Change = level(Level)
+pub type Change = play(Humans) | level(Level)
 
 pub type Command =
   | swing(Swing)
@@ -22,6 +23,7 @@ pub type Mistake =
   | locked(Bridge)
   | taking_back(Bridge)
   | wrong_way(Bridge, lies_at: Heading)
+  | unknown_sides
   | unknown_level
 
 pub fn Mistake.advice(self, now: Game) -> Text {
@@ -34,6 +36,7 @@ pub fn Mistake.advice(self, now: Game) -> Text {
       ways = spins.map(spin => "{spin.name} to {heading.turned(spin).glyph}")
       "{bridge.name()} lies {heading.glyph} now. It can swing {ways.join(" or ")}"
     }
+    :unknown_sides => "Type play and then party, barges, both or neither."
     :unknown_level => "Type level and then easy, normal or hard."
   }
 }
@@ -72,6 +75,10 @@ fn words_after(verb: Str, line: [u8]) -> Text? {
 pub fn parse(line: [u8], now: Game) -> Command {
   claim if succeeds and result is :swing(swing) | :preview(swing) {
     now.is_over() or now.allows(swing)
+  }
+
+  if words_after("play", line) is some(name) {
+    return :change(:play(Humans.from_name(name) else fail Mistake.unknown_sides))
   }
 
   if words_after("level", line) is some(name) {

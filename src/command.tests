@@ -23,6 +23,19 @@ test "a file's name keeps its capitals and inner spaces" {
   expect parse(each("save", "save  ", "saved a"), position()) fails :unknown
 }
 
+test "sides are named in any case, with any spaces" {
+  humans = each(Humans.all)
+  typed = each("play {humans.name}", " Play  {humans.name.upper_ascii()} ", "PLAY\t{humans.name}")
+  expect parse(typed, position()) == :change(:play(humans))
+}
+
+test "play with anything else after it, or nothing, has its own advice" {
+  typed = each("play", " PLAY ", "play groom", "play both now", "play easy", "play c2 left")
+  expect parse(typed, position()) fails :unknown_sides
+  expect parse(concat(["play ", [0xff]]), position()) fails :unknown_sides
+  expect parse(each("player", "playboth", "try play both"), position()) fails :unknown
+}
+
 test "a level is named in any case, with any spaces" {
   level = each(Level.all)
   typed =

@@ -108,7 +108,7 @@ fn main() -> u8 {
   }
 
   Console.print("SWING BRIDGE WEDDING, town {number}")
-  session.play(start, edit rng, edit saver, is_loaded: loaded is not none) catch e {
+  session.play(start, rng, edit saver, is_loaded: loaded is not none) catch e {
     return io.report(1, "wedding: {e}")
   }
 

@@ -519,3 +519,108 @@ test "a record can't change a setting among its swings" with scenarios {
     expect_refused("", "line 8: Expected a swing, such as C2 left.")
   })
 }
+
+test "a friend sits down, the locks stay, and the saved game has both sides" with scenarios {
+  with_game(() => {
+    printed = output("--save game.txt", "c2 -\nplay both\nc1 left\nc2 right\nhistory\nquit\n")
+    expect story(printed)[9..] == [
+      "Round 2 of 20. Your swing, Best Man?",
+      "You now play both sides.",
+      "Round 2 of 20. Your swing, Best Man?",
+      "C1 was just swung, and is locked for this turn.",
+      "Round 2 of 20. Your swing, Best Man?",
+      "You can't take back your last swing, but C2 can swing on.",
+      "Round 2 of 20. Your swing, Best Man?",
+      "  Round 1, Best Man: C2 - (party 9, barges 11)",
+      "  Round 1, Harbormaster: C1 - (party 9, barges 8)",
+      "Round 2 of 20. Your swing, Best Man?",
+      "The wedding is postponed. Goodbye!",
+    ]
+    expect printed.count("THE SEA") == 2
+    expect read_file("game.txt") == opening("both") + "C2 -\nC1 -\n"
+
+    expect story(succeed("--load game.txt", "a4 left\nf4 right\nquit\n")).last_items(5) == [
+      "Round 2 of 20. Your swing, Harbormaster?",
+      "The Harbormaster swings F4 to | (opening a channel).",
+      "Swings still needed: party 9, barges 7.",
+      "Round 3 of 20. Your swing, Best Man?",
+      "The wedding is postponed. Goodbye!",
+    ]
+  })
+}
+
+test "when you give up the side whose turn it is, the computer swings at once" with scenarios {
+  with_game(() => {
+    expect dialogue("", "play party\nPlay  BARGES\nc1 -\nquit\n") == [
+      "Round 1 of 20. Your swing, Best Man?",
+      "You now play the Best Man.",
+      "Round 1 of 20. Your swing, Best Man?",
+      "You now play the Harbormaster.",
+      `The Best Man swings C4 to \ (making a street).`,
+      "The Bride steps onto A1.",
+      "The Groom steps onto F2.",
+      "The Piper steps onto D4.",
+      "Round 1 of 20. Your swing, Harbormaster?",
+      "The Harbormaster swings C1 to - (opening a channel).",
+      "A barge sails through C1 as far as C2.",
+      `The Best Man swings E3 to \ (making a street).`,
+      "The Bride steps off A1 to the southeast.",
+      "The Groom steps off F2 to the northwest.",
+      "The Piper steps off D4 to the northwest.",
+      "Round 2 of 20. Your swing, Harbormaster?",
+      "The wedding is postponed. Goodbye!",
+    ]
+  })
+}
+
+test "the computer can be left to finish a puzzle, with a map each round" with scenarios {
+  with_game(() => {
+    puzzle = opening("party", "easy")
+      .replace("town 7", "town 3")
+      .replace("1,1 7,3 6,1 5,5", "4,3 3,4 4,3 5,1")
+      .replace("E1 B1 C1 D1", "sea sea A2 F3")
+    write_file("puzzle.txt", puzzle)
+    printed = succeed("--load puzzle.txt", "level hard\nplay neither\n")
+    expect printed.contains("Best Man?\nThe computer now plays both sides.\nThe Best Man swings")
+    expect story(printed).filter(line => line.contains(" swings ")) == [
+      "The Best Man swings A3 to / (making a street).",
+      "The Harbormaster swings A2 to | (opening a channel).",
+      "The Best Man swings E1 to | (opening a channel).",
+      "The Harbormaster swings A3 to | (opening a channel).",
+      "The Best Man swings E1 to / (making a street).",
+      "The Harbormaster swings F4 to - (opening a channel).",
+      "The Best Man swings E2 to | (opening a channel).",
+      "The Harbormaster swings A4 to | (opening a channel).",
+    ]
+    expect printed.ends_with("The Harbormaster wins!\n") and printed.count("THE SEA") == 5
+    expect read_file("puzzle.txt") == puzzle
+  })
+}
+
+test "a setting that isn't understood gets advice, and changes nothing" with scenarios {
+  with_game(() => {
+    prompt = "Round 1 of 20. Your swing, Best Man?\n"
+    advice = "Type play and then party, barges, both or neither.\n{prompt}".repeat(3)
+      + "Type level and then easy, normal or hard.\n{prompt}".repeat(3)
+    mistakes = "play\nplay groom\nplay both now\nlevel\nlevel 3\nlevel easy hard\n"
+    expect output("--save game", "{mistakes}c2 -\nquit\n")
+      == output("", "c2 -\nquit\n").replace(prompt, prompt + advice)
+    expect read_file("game") == opening("party") + "C2 -\nC1 -\n"
+  })
+}
+
+test "a game whose sides changed goes on the same once it's loaded" with scenarios {
+  set_time_limit(120s)
+  with_game(() => {
+    // The computer has had fewer turns than the new sides would have given it, or more.
+    (sides, earlier, later) = each(
+      ("both", "c2 -\nc1 -\na4 l\nf4 r\nplay party\n", "a1 l\nf1 l\na3 l\nplay neither\n"),
+      ("barges", "c1 -\na4 l\nplay both\nf4 r\nplay party\n", "a1 l\nf1 l\nplay neither\n"),
+    )
+    unbroken = output("--play {sides} --level easy --save whole", earlier + later)
+    _ = output("--play {sides} --level easy --save part", earlier)
+    _ = succeed("--load part --save part", later)
+    expect unbroken.contains("The computer now plays both sides.")
+    expect read_file("part") == read_file("whole")
+  })
+}

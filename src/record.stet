@@ -21,6 +21,7 @@ pub data Record { town: u64, humans: Humans, level: Level, played: History }
 
 pub fn Record.apply(edit self, change: Change) {
   match change {
+    :play(humans) => @humans = humans
     :level(level) => @level = level
   }
 }

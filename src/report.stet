@@ -131,6 +131,10 @@ pub fn routes(now: Game) -> List<Text> {
 
 pub fn confirmation(change: Change) -> Text {
   match change {
+    :play(:party) => "You now play the Best Man."
+    :play(:barges) => "You now play the Harbormaster."
+    :play(:both) => "You now play both sides."
+    :play(:neither) => "The computer now plays both sides."
     :level(level) => "The computer's level is now {level.name}."
   }
 }

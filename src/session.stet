@@ -92,15 +92,17 @@ fn ask(kept: Record, edit input: io.Reader, edit saver: Saver) -> Action? {
   }
 }
 
-// Leaves the generator as it would be if the game so far had been played with these settings.
-fn catch_up(kept: Record, edit rng: Rng) {
+// The generator as it would be if the game so far had been played with these settings.
+fn catch_up(kept: Record, opening_rng: Rng) -> Rng {
+  var rng = copy opening_rng
   for position in kept.played.positions[..kept.played.swings.size] {
     if not is_human(kept.humans, position.turn()) { computer.skip_turn(position, edit rng) }
   }
+
+  rng
 }
 
-// `rng` is as it was at the opening, however many swings have been made since.
-pub fn play(start: Record, edit rng: Rng, edit saver: Saver, is_loaded: Bool = false) {
+pub fn play(start: Record, opening_rng: Rng, edit saver: Saver, is_loaded: Bool = false) {
   // The computer plays at the level that was asked for. On a person's turn it only gives hints.
   claim before computer.choose(position, strength, _) {
     strength == if is_human(start.humans, position.turn()) { Level.hard } else { start.level }
@@ -108,9 +110,8 @@ pub fn play(start: Record, edit rng: Rng, edit saver: Saver, is_loaded: Bool = f
 
   for line in legend { Console.print(line) }
   if is_loaded { show_history(start) }
-  catch_up(start, edit rng)
 
-  var kept = start, input = io.stdin(), is_new_turn = true
+  var kept = start, rng = catch_up(start, opening_rng), input = io.stdin(), is_new_turn = true
   while not kept.played.now().is_over() {
     now = kept.played.now()
     is_asked = is_human(kept.humans, now.turn())
@@ -131,6 +132,9 @@ pub fn play(start: Record, edit rng: Rng, edit saver: Saver, is_loaded: Bool = f
       :change(change) => {
         kept.apply(change)
         Console.print(report.confirmation(change))
+
+        // A record only has the latest sides, so this has to go on as it would once loaded.
+        rng = catch_up(kept, opening_rng)
       }
     }
 

@@ -11,9 +11,9 @@ fn transcript(
   level: Level = :normal,
   seed: Int = 0,
 ) -> Text {
-  var rng = random.new(seed), saver = Saver()
+  var saver = Saver()
   with Stdin = FakeStdin.new(typed), Console = FakeStdout.new() {
-    play(Record { town: 0, humans, level, played: History(start) }, edit rng, edit saver)
+    play(Record { town: 0, humans, level, played: History(start) }, random.new(seed), edit saver)
     Console.out.utf8_lossy()
   }
 }
@@ -35,6 +35,36 @@ test "a typed level holds from the computer's next swing" {
   (level, bridge) = each((Level.normal, "D4"), (:hard, "A2"))
   printed = transcript(before_midgame(), :party, "level {level.name}\nf4 r\n", each(Level.all))
   expect printed.contains("The Harbormaster swings {bridge} ")
+}
+
+test "once the sides change, the game is the one that they'd have played from that turn" {
+  (start, humans) = (each(before_midgame(), midgame()), each(Humans.all))
+  later = "b4 l\nd1 l\n"
+  changed = transcript(start, :both, "play {humans.name}\n{later}", :easy)
+  (_, rest) = changed.cut_text(report.confirmation(:play(humans)) + "\n")
+
+  // This turn's map has been drawn already.
+  map = "\n{picture.draw(start).join("\n")}\n{report.standing(start)}\n"
+  (_, direct) = transcript(start, humans, later, :easy).cut_text(legend[2] + "\n")
+  expect rest is not none and rest == direct?.trim_prefix(map)
+}
+
+test "changes that end where they began leave the game as it was" (changes: List<Change>) {
+  var typed = ""
+  for change in changes {
+    match change {
+      :play(humans) => if is_human(humans, :party) { typed.add("play {humans.name}\n") }
+      :level(level) => typed.add("level {level.name}\n")
+    }
+  }
+
+  // The computer swings both before them and after them.
+  later = "map\nb4 r\nhistory\nd1 l\nf2 l\n"
+  changed =
+    transcript(before_midgame(), :party, "b4 l\n{typed}play party\nlevel easy\n{later}", :easy)
+  plain = transcript(before_midgame(), :party, "b4 l\n{later}", :easy)
+  prompt = plain.find_bytes("Round 2 of") else panic("there was no second prompt")
+  expect changed.starts_with(plain[..prompt]) and changed.ends_with("now easy.\n{plain[prompt..]}")
 }
 
 test "a watched game is the computer's own choices, one swing a turn, to the end" {
