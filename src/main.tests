@@ -624,3 +624,17 @@ test "a game whose sides changed goes on the same once it's loaded" with scenari
     expect read_file("part") == read_file("whole")
   })
 }
+
+test "a file that someone has put back to an earlier level is left alone" with scenarios {
+  with_game(() => {
+    run = start_command("--town 7 --save game")
+    run.type_text("level easy\n")
+    expect becomes_true(1s, () => read_file("game") == opening("party", "easy"))
+    _ = succeed("--load game --save game", "level normal\n")
+
+    run.type_text("play both\nquit\n")
+    expect run.wait_for_exit(1s) == 0
+    expect run.stdout().contains("both sides.\nCan't save to game: it already exists.\n")
+    expect read_file("game") == opening("party", "normal")
+  })
+}

@@ -59,6 +59,30 @@ test "a file that someone else has replaced is left alone, and one that's gone i
   expect held("game") == "3"
 }
 
+test "so is one that they've changed to something that this run saved earlier" {
+  var saver = saver_of("other", "0")
+  saver.start_at("game", "1")
+  saver.keep_current("2")
+  saver.start_at("./game", "2")
+  saver.keep_current("3")
+
+  earlier = each("0", "1", "2")
+  io.save("game", earlier)
+  expect saver.keep_current("4") fails Refusal { reason: "it already exists", .. }
+  expect saver.start_at("game", "4") fails Refusal { reason: "it already exists", .. }
+  expect held("game") == earlier
+}
+
+test "so is one that they've changed to just what this run goes on to save" {
+  var saver = saver_of("game", "1")
+  io.save("game", "2")
+  for record in ["2", "2", "3"] {
+    expect saver.keep_current(record) fails Refusal { reason: "it already exists", .. }
+  }
+
+  expect held("game") == "2"
+}
+
 test "any other failure has its own reason, and the next save tries again" {
   var saver = saver_of("game", "1")
   expect saver.start_at("no/game", "1") fails Refusal { reason: "no such file or folder", .. }
@@ -78,6 +102,23 @@ test "wherever the disk fails in a save, the file is whole, and is still this ru
   Fs.failing_changes = [each(0..12)]
   saver.keep_current("new") catch _ {}
   expect held("game") is "old" | "new"
+
+  Fs.failing_changes = []
+  saver.keep_current("newer")
+  expect held("game") == "newer"
+}
+
+test "that holds for a file that's named again, or made again" {
+  var saver = saver_of("game", "old")
+  is_named_again = each(true, false)
+  if not is_named_again { io.remove("game") }
+
+  Fs.failing_changes = [each(0..20)]
+  if is_named_again {
+    saver.start_at("game", "new") catch _ {}
+  } else {
+    saver.keep_current("new") catch _ {}
+  }
 
   Fs.failing_changes = []
   saver.keep_current("newer")
