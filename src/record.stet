@@ -20,6 +20,11 @@ pub table is_human(humans: Humans, side: Side) -> Bool {
 pub data Record { town: u64, humans: Humans, level: Level, played: History }
 
 pub fn Record.apply(edit self, change: Change) {
+  // It sets just what was named. The positions hold the turn, the places and the locks.
+  claim @played == old @played and @town == old @town
+  claim @humans == if change is :play(humans) { humans } else { old @humans }
+  claim @level == if change is :level(level) { level } else { old @level }
+
   match change {
     :play(humans) => @humans = humans
     :level(level) => @level = level

@@ -5,8 +5,9 @@ import system
 import ./command { Change }
 import ./computer { Level }
 import ./game { Game, Swing, rounds_to_bell }
+import ./history { History }
 import ./picture
-import ./record { Record, is_human }
+import ./record { Humans, Record, is_human }
 import ./report
 import ./saving { Saver }
 
@@ -102,10 +103,52 @@ fn catch_up(kept: Record, opening_rng: Rng) -> Rng {
   rng
 }
 
+// Whether these are the settings that the latest change left, or else that the game started with.
+spec fn is_in_force(start: Record, humans: Humans, level: Level) -> Bool {
+  if Record.apply called {
+    last Record.apply(changed) returned _ and changed.humans == humans and changed.level == level
+  } else {
+    start.humans == humans and start.level == level
+  }
+}
+
+spec fn has_made_latest_change() -> Bool {
+  every change: Change {
+    not (last ask returned some(:change(change))) or last Record.apply(_, change) returned _
+  }
+}
+
 pub fn play(start: Record, opening_rng: Rng, edit saver: Saver, is_loaded: Bool = false) {
-  // The computer plays at the level that was asked for. On a person's turn it only gives hints.
+  // A setting only changes as the player just asked, and the other one stays in force.
+  claim before Record.apply(kept, change) {
+    last ask returned some(:change(change)) and is_in_force(start, kept.humans, kept.level)
+  }
+
+  // No change is dropped, or put off until after another prompt or swing.
+  claim before ask(_, _, _) { has_made_latest_change() }
+  claim before History.add(_, _) { has_made_latest_change() }
+
+  // The computer plays at the level in force. On a person's turn it only gives hints.
   claim before computer.choose(position, strength, _) {
-    strength == if is_human(start.humans, position.turn()) { Level.hard } else { start.level }
+    every humans: Humans, level: Level {
+      if is_in_force(start, humans, level) {
+        strength == if is_human(humans, position.turn()) { Level.hard } else { level }
+      }
+    }
+  }
+
+  // On a side that a person plays, the only swing made is the one that they gave for that position.
+  // On any other, it's the one that the computer chose there.
+  claim before History.add(played, swing) {
+    every humans: Humans, level: Level {
+      if is_in_force(start, humans, level) {
+        if is_human(humans, played.now().turn()) {
+          last ask(asked) returned some(:swing(swing)) and asked.played.now() == played.now()
+        } else {
+          last computer.choose(played.now(), level) returned swing
+        }
+      }
+    }
   }
 
   for line in legend { Console.print(line) }
@@ -113,6 +156,8 @@ pub fn play(start: Record, opening_rng: Rng, edit saver: Saver, is_loaded: Bool 
 
   var kept = start, rng = catch_up(start, opening_rng), input = io.stdin(), is_new_turn = true
   while not kept.played.now().is_over() {
+    invariant is_in_force(start, kept.humans, kept.level) and has_made_latest_change()
+
     now = kept.played.now()
     is_asked = is_human(kept.humans, now.turn())
     is_watched = kept.humans is :neither and now.turn() is :party
