@@ -29,3 +29,15 @@ status=0
 test "$status" = 1
 test ! -s transcript
 grep 'line 2000007:' errors
+
+# Settings can be changed any number of times, late in a game, and a huge one is just a mistake.
+head -n 16 whole > late
+{
+  yes 'play party
+level easy' | head -n 400
+  printf 'play '; yes both | head -n 4000000 | tr '\n' ' '
+  printf '\nlevel hard\nplay neither\n'
+} | "$PROGRAM" --load late --play both --save late > transcript
+test "$(grep -c '^You now play the Best Man\.$' transcript)" = 200
+test "$(grep -c '^Type play and then' transcript)" = 1
+cmp late whole
