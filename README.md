@@ -47,6 +47,12 @@ Swing a bridge by typing `c2 left` or `c2 right`, or the shape that you want, as
 `try c2 left` says what a swing would do, and `history` lists the swings so far, with the standing
 after each. There are also `routes`, `hint`, `map`, `help` and `quit`.
 
+**Changing sides or level.** On any of your turns, `play party`, `play barges`, `play both` or `play
+neither` sets the sides that people play, from that turn on. `level easy`, `level normal` or `level
+hard` sets the computer's level, from its next swing on. Neither costs a turn, and the file in use,
+if any, is saved at once with the new setting. If you give up the side whose turn it is, the
+computer swings straight away, and after `play neither` it plays on to the end.
+
 ## Keeping a game
 
     tmp/main --save game.txt                      # save from the start
@@ -55,10 +61,10 @@ after each. There are also `routes`, `hint`, `map`, `help` and `quit`.
     tmp/main --load game.txt --play both          # --play and --level override the record
 
 **Saving.** Type `save FILE` on any of your turns. It writes the whole game, with the settings in
-force, and writes it again after every swing until you name another file. Neither `save` nor
-`history` costs a turn. An existing file is only replaced if this run saved it, or loaded it without
-`--round`, and nobody has changed it since. If a save fails, you're told why and play goes on, with
-the earlier file still in use.
+force, and writes it again after every swing or change of setting until you name another file.
+Neither `save` nor `history` costs a turn. An existing file is only replaced if this run saved it,
+or loaded it without `--round`, and nobody has changed it since. If a save fails, you're told why
+and play goes on, with the earlier file still in use.
 
 **Loading.** `--load` lists the swings so far and carries on, just as the unbroken game would have.
 A finished game shows its last map and verdict. Loading alone writes nothing. `--round N` keeps only
@@ -125,9 +131,18 @@ For every position and every allowed swing:
 - Otherwise no allowed swing scores better than its pick against best play, looking two swings
   ahead on normal and four on hard.
 - Its score puts a win above any lead in the routes, and above any win that's a round or more later.
-- It plays at the level that the command line asked for, or else at the loaded record's, or normal.
 - A town is only dealt if its trial game ended with the party home, and the barges at most two
   swings from the sea.
+
+**Sides and level**
+
+- The game starts with the sides and level that the command line asked for, or else the loaded
+  record's, or else as the Best Man against normal.
+- Once a line has been read as a change, it's made before the next prompt or swing. It sets just the
+  setting that it names, and leaves the turn, the bridges, the guests, the barges and the locks
+  alone.
+- On a side that a person plays, the only swing made is the one that they gave. On any other, it's
+  the one that the computer chose there, at the level in force.
 
 **Keeping a game**
 
@@ -140,7 +155,8 @@ For every position and every allowed swing:
   playing that turn would have, at any level.
 - A file is only written by the library's two all-or-nothing saves: one that needs the name to be
   free, and one that needs the file to be as it was just read. The second is only used on a file
-  whose path and contents the run has noted as its own. Loading with `--round` notes nothing.
+  that the run has noted as its own, and that holds what was noted for it. Loading with `--round`
+  notes nothing.
 
 **Where the proofs stop**
 
@@ -160,14 +176,15 @@ For every position and every allowed swing:
 - Looking a barge up in the chart, and that right is clockwise.
 - Which swings easy overlooks, which of two equally good swings the computer picks, and the weights
   in its score.
-- The session: who is asked for each swing, that it's then the one made, that looking around costs
-  no turn, and that `try` prints what the swing goes on to do.
+- The session: which side each word after `play` stands for, when the map is drawn, that looking
+  around leaves the computer's play alone, and that `try` prints what the swing goes on to do.
 - The map (which shows each guest exactly once), the commentary, the history, the verdict and the
   commands.
 - That a record's text is written and read correctly, and that a refusal names the first bad line.
-- That a loaded game as a whole goes on as the unbroken one would.
-- That the file is saved after every swing, that the files which a run notes as its own are the ones
-  that it saved or loaded, and that a kill, a power cut or a failing disk leaves a whole record.
+- That a loaded game as a whole goes on as the unbroken one would, even after a change of sides.
+- That the file is saved after every swing and change of setting, that what a run notes of its own
+  files is what it last saved or loaded there, and that a kill, a power cut or a failing disk leaves
+  a whole record.
 - Where guests and barges start, and that a town's number gives the same game each time.
 - That the rest of the program neither crashes nor hangs. Its indexes and sums are checked at run
   time, where the compiler couldn't prove them safe.

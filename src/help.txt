@@ -27,13 +27,20 @@ WHAT TO TYPE
   routes              see how many swings each guest and barge still needs
   hint                ask what the computer would do
   history             list the swings so far, with the standing after each
+  play party          play the Best Man from now on (or barges, both, neither)
+  level easy          set the computer's level (or normal, hard)
   save FILE           write the game to FILE, and again after every swing
   map, help, quit
+
+CHANGING SIDES OR LEVEL
+  Neither play nor level costs a turn, and the file in use is saved at once.
+  If you give up the side whose turn it is, the computer swings straight away.
+  After play neither, it plays on to the end without asking again.
 
 KEEPING A GAME
   Neither save nor history costs a turn. Saving goes to the file named last.
   An existing file is only replaced if this run saved it, or loaded it without
-  --round. When you start the program:
+  --round, and nobody has changed it since. When you start the program:
   --save FILE         save from the start
   --load FILE         carry on a game, or look back over a finished one. Add
                       --play or --level to override it, and --save to keep it
