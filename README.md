@@ -114,8 +114,9 @@ For every position and every allowed swing:
   or step between a span and an island that it rests on.
 - On their side's turn, every guest who can step nearer the church does, the others stay put, and
   every barge sails until it's stopped. At a fork, each goes the way that NOTES.md says.
-- The chart of the barges' routes has the fewest swings to the sea from above each bridge, including
-  those that it takes to land a rider. It doesn't foresee guests who will step on later.
+- A barge's count is the fewest swings that would clear a way to the sea from where it is now,
+  including those that land a rider. It may really need more, if a guest steps on later, or if the
+  bridge ahead is already open and it sails off before that way is clear.
 - A side's total counts the route from each place once.
 
 **The ending**
@@ -128,38 +129,39 @@ For every position and every allowed swing:
 **The computer**
 
 - It only picks allowed swings. At every level, if any swing wins at once, it picks one that does.
-- Otherwise no allowed swing scores better than its pick against best play, looking two swings
-  ahead on normal and four on hard.
+- Otherwise, normal picks a swing with the best score two swings ahead, and hard four, assuming that
+  both sides play their best.
 - Its score puts a win above any lead in the routes, and above any win that's a round or more later.
-- A town is only dealt if its trial game ended with the party home, and the barges at most two
+- A town is only dealt if a trial game in it ended with the party home, and the barges at most two
   swings from the sea.
 
 **Sides and level**
 
 - The game starts with the sides and level that the command line asked for, or else the loaded
   record's, or else as the Best Man against normal.
-- Once a line has been read as a change, it's made before the next prompt or swing. It sets just the
-  setting that it names, and leaves the turn, the bridges, the guests, the barges and the locks
-  alone.
-- On a side that a person plays, the only swing made is the one that they gave. On any other, it's
-  the one that the computer chose there, at the level in force.
+- A change of sides or level is made before the next prompt or swing. Making it sets just that
+  setting, and leaves the turn, the bridges, the guests, the barges and the locks alone.
+- On a side that a person plays, every swing comes from the prompt. On any other, it's the
+  computer's choice, at the level in force.
 
 **Keeping a game**
 
 - Every swing in a game's history was allowed, and every position in it is the one that the swing
-  before led to, whether it was played or loaded. A loaded game opens on the Best Man's first turn,
-  with neither side home.
+  before led to, whether it was played or loaded. A record's opening has neither side home, and its
+  first swing is the Best Man's.
 - Going back to a round keeps exactly the swings before it, and is refused just when the game didn't
   reach that round while still in play.
-- Passing over one of the computer's turns in a loaded game leaves its random numbers just as
-  playing that turn would have, at any level.
-- A file is only written by the library's two all-or-nothing saves: one that needs the name to be
-  free, and one that needs the file to be as it was just read. The second is only used on a file
-  that the run has noted as its own, and that holds what was noted for it. Loading with `--round`
-  notes nothing.
+- Catching up on one of the computer's past turns, as loading does, uses the same random numbers as
+  playing that turn, at any level.
+- Files are only written by the library's saves, which write the whole file or nothing.
+- An existing file is only replaced if it holds text that this run remembers as its own. Loading
+  with `--round` remembers nothing. That it's the right file, and that file's latest text, is only
+  tested.
 
 **Where the proofs stop**
 
+- They start from what the prompt hands to the game. That this is the swing or change that you
+  typed, and that none is dropped on the way, is only tested.
 - The swings that a guest's route needs are only proved to be from 0 to 10. Forks, the bell and the
   computer's score go by that count as the program makes it.
 - Making a swing is proved to finish. Neither that nor the computer's choice can crash, short of
@@ -173,7 +175,7 @@ For every position and every allowed swing:
 ## What's only tested
 
 - That a guest's count is the fewest swings that would really get them home.
-- Looking a barge up in the chart, and that right is clockwise.
+- Looking up a barge's count by its place, and that right is clockwise.
 - Which swings easy overlooks, which of two equally good swings the computer picks, and the weights
   in its score.
 - The session: which side each word after `play` stands for, when the map is drawn, that looking
@@ -182,9 +184,8 @@ For every position and every allowed swing:
   commands.
 - That a record's text is written and read correctly, and that a refusal names the first bad line.
 - That a loaded game as a whole goes on as the unbroken one would, even after a change of sides.
-- That the file is saved after every swing and change of setting, that what a run notes of its own
-  files is what it last saved or loaded there, and that a kill, a power cut or a failing disk leaves
-  a whole record.
+- That the file is saved after every swing and change of setting, and that a kill, a power cut or a
+  failing disk leaves a whole record.
 - Where guests and barges start, and that a town's number gives the same game each time.
 - That the rest of the program neither crashes nor hangs. Its indexes and sums are checked at run
   time, where the compiler couldn't prove them safe.
