@@ -64,3 +64,46 @@ and `c2 -`, which adds that swing to `a`. Elsewhere, run `rm l; cp old a`. Type 
 - **A hint isn't always the swing that hard makes,** though NOTES.md says so, since they break ties
   differently. In town 5 the hint is `E2 /`, and hard opens with `E2 \`. They differed in 4 of the
   first 12 towns.
+
+## 2027-01-08, a second look, at 83e21c2
+One more bug, in a guest's count. The code hasn't changed, so the three above still stand.
+
+### What was tried
+- A guest's count against a search of every play, from every place and every lie of the bridges on
+  their way. That used a copy of the count, which agreed with the program in the games below. With
+  no bridge locked, it's always the fewest swings. With locks it isn't, which is the bug.
+- What's printed, over 35,000 turns of 1,500 games from crowded handwritten openings: the map, the
+  commentary, `routes` and `try` all matched a separate model.
+- `--round` 1 to 22 in 30 games, at all three levels. Also 60 towns against builds from before
+  saving and before `play` were added, which gave the same games (rule 7).
+- Every pairing of levels in 40 towns, where the higher level won most games on either side. The
+  slowest of 2,000 deals took 4 s, and of 100 puzzles played out at hard, 1 s.
+- A real terminal, with Ctrl-C, Ctrl-D and a hangup, which all left a whole record. Closed and full
+  streams, hard links, 255-byte file names, and a file's mode, which a save keeps. Being denied
+  permission still wasn't tried, since this review ran as root too.
+
+### Bug
+**4. A guest's count can rely on swinging the locked bridge, and so be fewer than any play needs.**
+
+    printf '%s\n' 'E3 /' 'E2 |' 'A3 |' 'C3 |' 'C4 \' 'A3 \' routes | tmp/main --town 91 --play both
+
+- Right answer: 5 swings for the Piper. NOTES.md says that a guest's route counts "the fewest swings
+  that would get them home, taking a step whenever they can". A3 is locked, so he steps off it the
+  long way, whatever the Best Man does. After 39 of the 45 allowed swings, `routes` says that he
+  needs 5, and after the other 6, that he needs 4 more.
+- It printed `Piper on A3: 2 swings`, and a total of 9 for the party, which should be 12.
+- It happens on islands too. In town 20, after `C3 /`, `E1 |`, `E2 \` and `E3 |`, the Vicar counts
+  1 and needs 2.
+- It's common: the model found it in 46 of the 400 games that the computer played against itself in
+  towns 1 to 400. It affects `routes`, `try`, `history` and the standing.
+
+### Known gap, for the owner to decide
+- **Should the last swing's lock count at the bell?** Today it doesn't, and that can decide the
+  winner. Load a record with the opening below, then `F1 r` and `F4 r` 19 times over, then `F1 r`
+  and `A3 \`. The Bride is left just as the Piper is in bug 4. The Best Man wins by 2 swings to 3,
+  though she would need 5 if play went on. It would have changed none of the 90 bells in those 400
+  games.
+
+      bridges \//\/\ |/\-|\ |\|\/- //\/|/
+      guests A3 4,3 4,3 4,3
+      barges A1 sea sea sea
