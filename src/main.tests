@@ -638,3 +638,74 @@ test "a file that someone has put back to an earlier level is left alone" with s
     expect read_file("game") == opening("party", "normal")
   })
 }
+
+// The numbers of each standing that's printed under a map.
+fn standings(printed: Str) -> List<Text> {
+  printed.lines()
+    .filter_map(line => line.strip_prefix("Swings still needed: "))
+    .map(rest => "{rest}")
+}
+
+test "a guest's count doesn't rely on the locked bridge" with scenarios {
+  set_time_limit(120s)
+  with_game(() => {
+    typed = "E3 /\nE2 |\nA3 |\nC3 |\nC4 \\\ntry A3 \\\nA3 \\\nroutes\nhistory\nquit\n"
+    printed = succeed("--town 91 --play both", typed)
+    expect printed.contains("  Piper on A3: 5 swings\n")
+    expect printed.contains("rides around with it.\n  Swings still needed: party 12, barges 11.\n")
+    expect printed.contains("  Round 3, Harbormaster: A3 \\ (party 12, barges 11)\n")
+    expect standings(printed).last() == "party 12, barges 11."
+  })
+}
+
+// A record in which only the Bride and one barge are still on their way.
+fn stragglers(bridges: Str, bride: Str, barge: Str, swings: Str = "") -> Text {
+  "town 1\nplay both\nlevel normal\nbridges {bridges}\n"
+    + "guests {bride} 4,3 4,3 4,3\nbarges {barge} sea sea sea\n{swings}"
+}
+
+test "nor on taking back the Best Man's last swing, whoever's turn it is" with scenarios {
+  with_game(() => {
+    write_file("game", stragglers(`|/\/\| /\//// //|-\/ -|-//|`, "A2", "B1"))
+    printed = succeed("--load game", "B2 -\nroutes\nF4 /\nroutes\nquit\n")
+    expect printed.count("  Bride: 4 swings\n") == 2
+    expect standings(printed) == ["party 2, barges 3.", "party 4, barges 2.", "party 4, barges 2."]
+  })
+}
+
+test "once the Best Man has no swing left, nothing is barred in a guest's count" with scenarios {
+  with_game(() => {
+    swings = "F1 r\nF4 r\n".repeat(18) + "F1 r\nA2 /\n"
+    write_file("game", stragglers(`|/\/\| |\//// //|-\/ -|-//|`, "A2", "B1", swings))
+    printed = succeed("--load game", "B2 -\nroutes\nquit\n")
+    expect printed.contains("  Bride: 3 swings\n")
+    expect standings(printed) == ["party 2, barges 3.", "party 3, barges 2."]
+  })
+}
+
+test "a lock doesn't count at the bell" with scenarios {
+  with_game(() => {
+    swings = "F1 r\nF4 r\n".repeat(19) + "F1 r\n"
+    write_file("game", stragglers(`\//\/\ |/\-|\ |\|\/- //\/|/`, "A3", "A1", swings))
+    printed = succeed("--load game", "try A3 \\\nA3 \\\n")
+    verdict = "DONG! The bell rings with the party ahead. The Best Man wins!\n"
+    expect printed.contains("  Swings still needed: party 2, barges 3.\n  {verdict}")
+    expect printed.ends_with("\nSwings still needed: party 2, barges 3.\n{verdict}")
+  })
+}
+
+test "the computer plays on as it always has, while a lock raises the count" with scenarios {
+  set_time_limit(120s)
+  with_game(() => {
+    printed = succeed("--town 20 --play neither --save game")
+    rows = [
+      `C3 /, E1 |, E2 \, E3 |, E4 \, C3 |, C4 /, B1 -, D2 |, B3 |, B2 /, D2 \, C3 /`,
+      `B4 |, D2 |, C1 -, B3 \, D2 \, B4 \, D1 -, D2 -, E2 -, D2 /, B2 -, A1 |`,
+    ]
+    saved = read_file("game") else panic("the game wasn't saved")
+    expect saved.lines()[6..].join(", ") == rows.join(", ")
+    expect standings(printed)[..3]
+      == ["party 6, barges 9.", "party 5, barges 9.", "party 5, barges 8."]
+    expect printed.ends_with("The party is together at last. The Best Man wins!\n")
+  })
+}
