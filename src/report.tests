@@ -1,4 +1,7 @@
+import random { Rng }
 import ./fixtures { above, dawdle, endgame, island, left, right, span, spans }
+import ./streets { Place }
+import ./town { Column, Heading, Spans, Spin }
 
 fn told(now: Game, swing: Swing) -> List<Text> { turn(now, swing, now.after(swing)) }
 
@@ -50,4 +53,79 @@ test "the routes add up to the standing" {
 test "the verdict names the winner" (ending: Ending) {
   last_words = if ending.winner() is some(side) { "The {player(side)} wins!" } else { "a draw." }
   expect verdict(ending).ends_with(last_words)
+}
+
+// A slow model of a guest's count, which plays the game itself, so it obeys every lock. Swings that
+// only pass the time are made in the `idle` column, on the far side of town from the Bride.
+fn idle_swing(now: Game, idle: Column) -> Game {
+  swings = town.bridges
+    .filter(bridge => bridge.column == idle and bridge.row > 0)
+    .map(bridge => Swing { bridge, spin: :right })
+  now.after(swings.first_where(swing => now.allows(swing)) else panic("only two are barred"))
+}
+
+// Whether allowed play gets the Bride home in this many swings, if the Harbormaster stays away.
+fn can_get_home(now: Game, idle: Column, swings: Int, has_waited: Bool = false) -> Bool {
+  bride = now.place_of(:bride)
+  if bride.is_church() { return swings >= 0 }
+
+  // No play beats the count without locks, as streets.tests shows.
+  if swings < streets.swings_to_church(now.spans, bride) { return false }
+
+  later = idle_swing(now, idle)
+  if now.turn() is :barges { return can_get_home(later, idle, swings, has_waited) }
+
+  // Standing still for one turn frees every bridge, so a second gains nothing.
+  is_waiting = later.place_of(:bride) == bride
+  if not (is_waiting and has_waited) and can_get_home(later, idle, swings, is_waiting) {
+    return true
+  }
+
+  town.bridges.filter(bridge => bridge.column != idle).any(bridge => Spin.all.any(spin => {
+    swing = Swing { bridge, spin }
+    now.allows(swing) and can_get_home(now.after(swing), idle, swings - 1)
+  }))
+}
+
+// As in a dealt town, most bridges are streets, so that guests often have a way to go astray.
+fn random_spans(edit rng: Rng) -> Spans {
+  var layout = Spans.all(:rising)
+  for bridge in town.bridges {
+    street: Heading = if rng.chance(0.5) { :rising } else { :falling }
+    layout.set(bridge, if rng.chance(0.2) { street.turned(:right) } else { street })
+  }
+
+  layout
+}
+
+// Makes one of the allowed swings of these bridges.
+fn random_swing(now: Game, bridges: [Bridge], edit rng: Rng) -> Game {
+  swings = bridges.flat_map(bridge => Spin.all.map(spin => Swing { bridge, spin }))
+  now.after(rng.choice(swings.filter(swing => now.allows(swing))) else panic("none is allowed"))
+}
+
+test "a guest's count is exactly the fewest swings that allowed play needs" {
+  set_time_limit(120s)
+  var rng = random.new(each(0..20))
+  for start in town.bridges {
+    idle: Column = if start.column < 3 { 5 } else { 0 }
+    var layout = random_spans(edit rng)
+    layout.set(Bridge { column: idle, row: 0 }, :rising)
+    corner = rng.choice(Corner.all) else panic("a bridge has corners")
+    bride: Place = if rng.chance(0.5) { :span(start) } else { :island(start.island_at(corner)) }
+
+    // Both sides swing the bridges around her, so that the barred ones are often on her way.
+    nearby = town.bridges.filter(bridge => {
+      (bridge.column - start.column).abs() <= 1 and (bridge.row - start.row).abs() <= 1
+    })
+
+    var now = endgame(layout, bride, :above(Bridge { column: idle, row: 0 }))
+    while not now.is_over() and now.swings_made < 6 {
+      var fewest = 0
+      while not can_get_home(now, idle, fewest) { fewest += 1 }
+      expect routes(now)[0].ends_with(": {need(fewest)}")
+      expect standing(now).contains("party {fewest},")
+      now = random_swing(now, nearby, edit rng)
+    }
+  }
 }
