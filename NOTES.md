@@ -10,12 +10,13 @@ None.
 4. The computer takes any immediate win, and never cheats.
 5. The church bell ends the game, and nobody swings a bridge once it's over.
 6. Given the same later swings and settings, a loaded game goes on exactly as the unbroken one would, including its locks, the bell and the computer's swings.
-7. A town's number keeps giving the same game.
+7. A town's number keeps giving the same game, and an old record keeps its moves, its computer swings and its verdict.
 8. No record gets a swing past the rules.
 9. Saving never destroys another file, and never leaves half a record.
 10. A file that someone else has changed is left alone.
 11. Changing a setting never costs a turn, moves anything or frees a locked bridge.
 12. The computer only swings for a side that no person is playing, and at the level in force.
+13. With no interference, a guest's count is exactly the fewest swings that allowed play needs.
 
 ## Other rules
 - The Best Man swings first, and nobody may pass.
@@ -29,7 +30,9 @@ None.
 - A barge passes an open bridge in any direction but upstream, whether it lies `|` or `-`.
 - At a fork, a barge takes the route that needs fewer swings, then the straightest, and then the western one.
 - Any number of guests can share a place, and so can barges. Their route is then counted once.
-- A guest's route counts the fewest swings that would get them home, taking a step whenever they can. That includes a swing that only stops them from setting off the long way.
+- A guest's route counts the fewest swings that would get them home, taking a step whenever they can. That includes a swing that only stops them from setting off the long way. A swing elsewhere that only passes the time counts as none.
+- The count that's shown for a guest starts with a swing that the Best Man is allowed next. It can't take back his last swing or, when it's his turn, move the locked bridge. It doesn't ask how many rounds are left.
+- A side with no swing left is shown its plain count, which ignores locks. That's the party after the 39th swing, and both sides once the game is over. Forks, the bell and the computer always go by the plain count.
 - On a barge's route, a street counts as one swing, an open span with a rider as two, and a street whose rider can't step off as three.
 - Guests start on different islands at the edge of town, and barges above different bridges of the first row, which are all streets.
 - A town is only dealt if the party narrowly won a trial game in it. So a change to the rules or to the computer's play would break rule 7.

@@ -1,7 +1,6 @@
 // The computer player. It looks a few swings ahead, and compares both sides' remaining routes.
 import random { Rng }
-import ./game { Game, Side, Swing, has_won, is_home, sum_once_each }
-import ./town
+import ./game { Game, Side, Swing, all_swings, has_won, is_home, sum_once_each }
 
 // How many swings it looks ahead, and how many of its 48 swings it considers.
 pub table Level | depth: Int | breadth: Size {
@@ -19,9 +18,6 @@ const longest_route = 240  // four barges, which each need 12 swings and 4 rows
 const win_score = 10_000
 const delay_cost = 125  // for each swing, so that a round outweighs the longest route
 const beyond_any_score = 2 * win_score
-
-const all_swings: List<Swing> =
-  town.bridges.flat_map(bridge => town.Spin.all.map(spin => Swing { bridge, spin }))
 
 fn allowed_swings(now: Game) -> List<Swing> {
   claim every swing: Swing { result.has(swing) == now.allows(swing) }

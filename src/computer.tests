@@ -1,6 +1,7 @@
 import ./channels { Berth }
 import ./fixtures { above, dawdle, endgame, island, left, midgame, right, span, spans }
 import ./streets { Place }
+import ./town
 
 fn reply(now: Game, level: Level, seed: Int = 1) -> Game {
   require not now.is_over()

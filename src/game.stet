@@ -22,6 +22,13 @@ pub fn Side.opponent(self) -> Side {
 
 pub data Swing { bridge: Bridge, spin: Spin }
 
+pub const all_swings: List<Swing> =
+  town.bridges.flat_map(bridge => Spin.all.map(spin => Swing { bridge, spin }))
+
+fn Swing.reverses(self, earlier: Swing?) -> Bool {
+  earlier is some(other) and other.bridge == @bridge and other.spin != @spin
+}
+
 // At the bell, no winner means a draw.
 pub type Ending = reunited | all_at_sea | bell(winner: Side?)
 
@@ -60,7 +67,8 @@ pub fn Game.turn(self) -> Side {
 
 pub fn Game.round(self) -> Int { @swings_made / 2 + 1 }
 
-// The swings that a side's remaining routes need. Those who are in one place share one route.
+// The swings that a side's remaining routes need, whatever is locked. The bell and the computer go
+// by this. Those who are in one place share one route.
 pub fn Game.swings_needed(self, side: Side) -> Int {
   claim 0 <= result <= if side is :party { 40 } else { 48 }
   claim result == match side {
@@ -154,9 +162,7 @@ pub fn Game.ending(self) -> Ending? {
 pub fn Game.is_locked(self, bridge: Bridge) -> Bool { @last_swing?.bridge == bridge }
 
 // Without this rule, a player could rock one bridge to and fro, and keep it locked until the bell.
-pub fn Game.is_taking_back(self, swing: Swing) -> Bool {
-  @own_last_swing is some(own) and own.bridge == swing.bridge and own.spin != swing.spin
-}
+pub fn Game.is_taking_back(self, swing: Swing) -> Bool { swing.reverses(@own_last_swing) }
 
 pub fn Game.allows(self, swing: Swing) -> Bool {
   // Nobody swings a bridge once a side is home or the bell has rung.
@@ -171,6 +177,16 @@ pub fn Game.allows(self, swing: Swing) -> Bool {
     or @own_last_swing == opposite
 
   not (@is_over() or @is_locked(swing.bridge) or @is_taking_back(swing))
+}
+
+pub fn Game.has_swing_left(self, side: Side) -> Bool {
+  not @is_over() and (side == @turn() or @swings_made + 1 < 2 * rounds_to_bell)
+}
+
+// Whether this may be the side's next swing, if any swing before it is made elsewhere.
+pub fn Game.allows_next(self, side: Side, swing: Swing) -> Bool {
+  if side == @turn() { return @allows(swing) }
+  @has_swing_left(side) and not swing.reverses(@last_swing)
 }
 
 // Swings a bridge, and then moves the guests or the barges, whichever side's turn it was.

@@ -1,9 +1,9 @@
 // Puts a game into words: what a turn did, how the routes stand, and how it ended.
 import ./channels { Berth, Chart }
 import ./command { Change }
+import ./counts
 import ./game { Ending, Game, Guest, Side, Swing }
 import ./history { History }
-import ./streets
 import ./town { Bridge, Corner, Island }
 
 pub table player(side: Side) -> Str {
@@ -83,7 +83,7 @@ pub fn turn(before: Game, swing: Swing, after: Game) -> List<Text> {
 }
 
 fn totals(now: Game) -> Text {
-  "party {now.swings_needed(:party)}, barges {now.swings_needed(:barges)}"
+  "party {counts.total(now, :party)}, barges {counts.total(now, :barges)}"
 }
 
 pub fn standing(now: Game) -> Text { "Swings still needed: {totals(now)}." }
@@ -108,7 +108,7 @@ pub fn routes(now: Game) -> List<Text> {
   party = Guest.all.group_by(guest => now.place_of(guest)).map((place, guests) => {
     if place.is_church() { return "{names(guests)}: in the church" }
     aboard = if place is :span(bridge) { " on {bridge.name()}" } else { "" }
-    "{names(guests)}{aboard}: {need(streets.swings_to_church(now.spans, place))}"
+    "{names(guests)}{aboard}: {need(counts.for_guest(now, place))}"
   })
 
   chart = Chart(now.spans, now.guests)
