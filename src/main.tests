@@ -709,3 +709,15 @@ test "the computer plays on as it always has, while a lock raises the count" wit
     expect printed.ends_with("The party is together at last. The Best Man wins!\n")
   })
 }
+
+test "a barge's count allows for its sailing before the way is clear" with scenarios {
+  set_time_limit(120s)
+  with_game(() => {
+    typed = "D1 |\nF3 |\ntry B1 -\nB1 -\nroutes\nF4 left\nhistory\nquit\n"
+    printed = succeed("--town 765 --play both", typed)
+    expect printed.contains("  1 barge above B1: 3 swings\n")
+    expect printed.contains("to the northeast.\n  Swings still needed: party 9, barges 8.\n")
+    expect printed.contains("  Round 2, Best Man: B1 - (party 9, barges 8)\n")
+    expect standings(printed).last_items(2) == ["party 9, barges 8.", "party 9, barges 11."]
+  })
+}
