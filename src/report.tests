@@ -129,3 +129,63 @@ test "a guest's count is exactly the fewest swings that allowed play needs" {
     }
   }
 }
+
+// The Harbormaster's next swings: those allowed now, or after some swing of the Best Man's.
+fn harbormaster_swings(now: Game) -> List<Swing> {
+  if now.turn() is :barges { return game.all_swings.filter(swing => now.allows(swing)) }
+  turns = game.all_swings.filter(swing => now.allows(swing)).map(swing => now.after(swing))
+  game.all_swings.filter(swing => turns.any(turn => turn.allows(swing)))
+}
+
+// A slow model of a barge's count with no riders, in which it really sails after every turn.
+fn can_get_to_sea(layout: Spans, from: Berth, allowed: [Swing], swings: Int) -> Bool {
+  if from is :at_sea { return swings >= 0 }
+
+  // No play beats the cheapest way from here, as channels.tests shows.
+  if swings < Chart(layout, []).swings_to_sea(from) { return false }
+
+  // A turn that only passes the time lets it sail, and frees every bridge.
+  drifted = channels.sail(layout, [], from)
+  is_changed = drifted != from or allowed != game.all_swings
+  if is_changed and can_get_to_sea(layout, drifted, game.all_swings, swings) { return true }
+
+  allowed.any(swing => {
+    var swung = layout
+    swung.set(swing.bridge, layout.heading(swing.bridge).turned(swing.spin))
+    onward = game.all_swings.filter(next => next.bridge != swing.bridge or next == swing)
+    can_get_to_sea(swung, channels.sail(swung, [], from), onward, swings - 1)
+  })
+}
+
+test "a barge's count is exactly the fewest swings that allowed play needs" {
+  set_time_limit(120s)
+  var rng = random.new(each(0..200))
+  for start in town.bridges.filter(bridge => bridge.row < 2) {
+    // With a lane open downstream, the cheapest way is often across, and easy to sail past.
+    var layout = random_spans(edit rng)
+    lane = rng.below(town.bridge_columns)
+    for bridge in town.bridges {
+      if bridge.column == lane and bridge.row > start.row { layout.set(bridge, :upright) }
+    }
+
+    nearby = town.bridges.filter(bridge => {
+      (bridge.column - start.column).abs() <= 1 and 0 <= bridge.row - start.row <= 1
+    })
+
+    // The Bride is stuck at the church door. The Best Man lets the barge go with his second swing.
+    layout.set(start, :rising)
+    layout.set(fixtures.bridge("C3"), :falling)
+    var now = endgame(layout, island(2, 3), :above(start))
+    for turn in 0..4 {
+      is_letting_go = turn == 2 and not now.is_locked(start)
+      now = random_swing(now, if is_letting_go { [start] } else { nearby }, edit rng)
+      if now.is_over() or now.place_of(:bride) is :span(_) { break }
+
+      var fewest = 0
+      allowed = harbormaster_swings(now)
+      while not can_get_to_sea(now.spans, now.barges[0], allowed, fewest) { fewest += 1 }
+      expect routes(now)[2].ends_with(": {need(fewest)}")
+      expect standing(now).ends_with("barges {fewest}.")
+    }
+  }
+}
