@@ -32,6 +32,7 @@ None.
 - Any number of guests can share a place, and so can barges. Their route is then counted once.
 - A guest's route counts the fewest swings that would get them home, taking a step whenever they can. That includes a swing that only stops them from setting off the long way. A swing elsewhere that only passes the time counts as none.
 - The count that's shown for a guest starts with a swing that the Best Man is allowed next. It can't take back his last swing or, when it's his turn, move the locked bridge. It doesn't ask how many rounds are left.
+- Where the bridge ahead is open and empty, the count that's shown for a barge is the least of these, with the guests left where they are: the count from where it would stop, and one more than the count from where each swing that the Harbormaster is allowed next would leave it. On the Best Man's turn, only taking back is barred.
 - A side with no swing left is shown its plain count, which ignores locks. That's the party after the 39th swing, and both sides once the game is over. Forks, the bell and the computer always go by the plain count.
 - On a barge's route, a street counts as one swing, an open span with a rider as two, and a street whose rider can't step off as three.
 - Guests start on different islands at the edge of town, and barges above different bridges of the first row, which are all streets.

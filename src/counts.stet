@@ -1,5 +1,6 @@
 // The counts that players are shown, which allow for what each side may swing on its next turn.
 // Nothing in play goes by them, since that would change every town and old record.
+import ./channels { Berth, Chart }
 import ./game { Game, Side, all_swings, sum_once_each }
 import ./streets { Place }
 import ./town { Spans }
@@ -24,10 +25,21 @@ pub fn for_guest(now: Game, place: Place) -> Int {
   best_next_turn(now, :party, spans => streets.swings_to_church(spans, streets.walk(spans, place)))
 }
 
+// A barge that's stopped waits while its way is cleared, but one that isn't sails after any swing.
+pub fn for_barge(now: Game, berth: Berth) -> Int {
+  if not now.has_swing_left(:barges) or channels.sail(now.spans, now.guests, berth) == berth {
+    return Chart(now.spans, now.guests).swings_to_sea(berth)
+  }
+
+  best_next_turn(now, :barges, spans => {
+    Chart(spans, now.guests).swings_to_sea(channels.sail(spans, now.guests, berth))
+  })
+}
+
 // Those who are in one place share one route.
 pub fn total(now: Game, side: Side) -> Int {
   match side {
     :party => sum_once_each(now.guests, place => for_guest(now, place))
-    :barges => now.swings_needed(:barges)
+    :barges => sum_once_each(now.barges, berth => for_barge(now, berth))
   }
 }

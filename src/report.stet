@@ -1,5 +1,5 @@
 // Puts a game into words: what a turn did, how the routes stand, and how it ended.
-import ./channels { Berth, Chart }
+import ./channels { Berth }
 import ./command { Change }
 import ./counts
 import ./game { Ending, Game, Guest, Side, Swing }
@@ -111,7 +111,6 @@ pub fn routes(now: Game) -> List<Text> {
     "{names(guests)}{aboard}: {need(counts.for_guest(now, place))}"
   })
 
-  chart = Chart(now.spans, now.guests)
   west_to_east = now.barges.sorted_by(berth => if berth is :above(bridge) {
     Int(bridge.column)
   } else {
@@ -122,7 +121,7 @@ pub fn routes(now: Game) -> List<Text> {
     group = barges.size.with_noun("barge", "barges")
     match berth {
       :at_sea => "{group}: at sea"
-      :above(bridge) => "{group} above {bridge.name()}: {need(chart.swings_to_sea(berth))}"
+      :above(bridge) => "{group} above {bridge.name()}: {need(counts.for_barge(now, berth))}"
     }
   })
 

@@ -1,4 +1,5 @@
 import random { Rng }
+import ./channels { Chart }
 import ./fixtures { above, dawdle, endgame, island, left, right, span, spans }
 import ./streets { Place }
 import ./town { Column, Heading, Spans, Spin }
