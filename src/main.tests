@@ -721,3 +721,19 @@ test "a barge's count allows for its sailing before the way is clear" with scena
     expect standings(printed).last_items(2) == ["party 9, barges 8.", "party 9, barges 11."]
   })
 }
+
+test "saving over a puzzle keeps its comments, and adds new swings after them" with scenarios {
+  with_game(() => {
+    title = "# Puzzle: Keep the barges in.\n"
+    note = "# The Bride has FAR to go.\n"
+    plain = handwritten("both", "normal", "")
+    write_file("p", title + plain.replace("guests", "  {note}guests") + "\nc2 left\n# Now what?\n")
+    _ = succeed("--load p --save p", "c1 -\nquit\n")
+    expect read_file("p")
+      == title + plain.replace("guests", "{note}guests") + "C2 -\n# Now what?\nC1 -\n"
+    expect story(succeed("--load p", "quit\n"))[..2] == [
+      "  Round 1, Best Man: C2 - (party 9, barges 11)",
+      "  Round 1, Harbormaster: C1 - (party 9, barges 8)",
+    ]
+  })
+}
