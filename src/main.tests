@@ -737,3 +737,28 @@ test "saving over a puzzle keeps its comments, and adds new swings after them" w
     ]
   })
 }
+
+// The record with a comment at the top, and two after each of its first lines.
+fn annotated(record: Str, lines: Int) -> Text {
+  var text = "# Top\n"
+  for at, line in record.lines() {
+    text.add(if at < lines { "{line}\n# After line {at + 1}\n#\n" } else { "{line}\n" })
+  }
+
+  text
+}
+
+test "every way of saving keeps the comments, but for those after a dropped swing" with scenarios {
+  set_time_limit(120s)
+  with_game(() => {
+    write_file("game", annotated(opening("both") + "C2 -\nC1 -\nC2 /\n", 9))
+    (round, swings) =
+      each(("", "C2 -\nC1 -\nC2 /\n"), ("--round 2", "C2 -\nC1 -\n"), ("--round 1", ""))
+    typed = "F1 |\nsave named\nlevel easy\nB1 |\n"
+    _ = succeed("--load game {round} --level hard --save first", typed)
+
+    lines = 6 + swings.count("\n")
+    expect read_file("first") == annotated(opening("both", "hard") + swings + "F1 |\n", lines)
+    expect read_file("named") == annotated(opening("both", "easy") + swings + "F1 |\nB1 |\n", lines)
+  })
+}

@@ -151,3 +151,33 @@ test "a swing after a win or the bell is refused" {
   expect refusal("{finished}\nD3 left")
     == BadLine { number: 7 + swing_count, reason: "The game is already over." }
 }
+
+// What may be written between a record's lines. A comment can hold any bytes but a line feed.
+type Aside = blank | comment([u8; 3], is_padded: Bool)
+
+test "whatever comments are read are written back, each after the line that it followed" (
+  asides: [List<Aside>; 9],
+  is_crlf: Bool,
+) {
+  var written = List<List<u8>>(), kept = List<List<u8>>()
+  for at, gap in asides {
+    for aside in gap {
+      :comment(bytes, is_padded) = aside else {
+        written.push([' '])
+        continue
+      }
+
+      comment = concat(["# Two  Spaces", bytes.filter(byte => byte != '\n'), "!"])
+      written.push(if is_padded { concat([" \t", comment, "  "]) } else { comment })
+      kept.push(comment)
+    }
+
+    if sample.get(at) is some(line) {
+      written.push(copy line.bytes)
+      kept.push(copy line.bytes)
+    }
+  }
+
+  text = parse(written.join(if is_crlf { "\r\n" } else { "\n" })).text()
+  expect concat([text]) == concat([kept.join("\n"), "\n"])
+}
