@@ -17,6 +17,7 @@ None.
 11. Changing a setting never costs a turn, moves anything or frees a locked bridge.
 12. The computer only swings for a side that no person is playing, and at the level in force.
 13. With no interference, a guest's count is exactly the fewest swings that allowed play needs.
+14. Saving keeps a loaded game's comments.
 
 ## Other rules
 - The Best Man swings first, and nobody may pass.
@@ -44,7 +45,8 @@ None.
 - Any change that someone else makes to the file counts, even adding a comment or taking out the last swing. Each save then says that it already exists.
 - A file that this run may replace can be named by any path or link to it, so long as the name that it was last saved by still leads there. A pipe or a device is never saved over. If the file in use is removed, the next swing or change of setting makes it again.
 - A save that fails after a swing or a change of setting is tried again after the next of either. The setting changes all the same. `save` with no name is an unknown command.
-- Saving writes the record afresh, so a loaded file loses its comments. The barges keep the order that they were dealt or read in, since their voyages are told in that order.
+- Saving writes the record afresh, so a loaded file loses its blank lines. The barges keep the order that they were dealt or read in, since their voyages are told in that order.
+- Every save of a loaded game, to any file, has its comments word for word and in order, without the spaces around them, even if they aren't UTF-8. Each stays after the record line that it followed, or at the top, and new swings come after them all. With `--round`, those that follow a dropped swing go too.
 - A record's line numbers count blank lines and comments, and if it stops short, the bad line is the one after its last.
 - In a record, extra spaces may go around words, but not inside a place such as `4,3` or a row of bridges.
 - In a handwritten record, the town's number still seeds the computer's play.

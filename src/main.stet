@@ -46,9 +46,8 @@ fn load(file: cli.File, round: Int?, edit saver: Saver) -> Record {
 
   // Saving a game that has gone back would lose its later swings, so that file isn't adopted.
   if round is some(number) {
-    played = loaded.played.before_round(number)
+    return loaded.before_round(number)
       else fail CannotLoad { reason: "the game didn't reach round {number}." }
-    return Record { ..loaded, played }
   }
 
   saver.adopt(file.path(), contents)
@@ -99,10 +98,11 @@ fn main() -> u8 {
     humans: options.play else loaded?.humans else :party,
     level: options.level else loaded?.level else :normal,
     played: loaded?.played else History(dealt),
+    comments: loaded?.comments else Map(),
   }
 
   if options.save is some(file) {
-    saver.start(file.text(), file.path(), start.text()) catch refusal {
+    saver.start(file.text(), file.path(), start.contents()) catch refusal {
       return give_up(refusal.message())
     }
   }

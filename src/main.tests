@@ -278,7 +278,7 @@ test "loading alone writes nothing, and save then writes the settings in force" 
     expect read_file("game") == "# Mine\n" + opening("party")
 
     _ = succeed("--load game --play both --level easy", "c2 -\nsave ./game\n")
-    expect read_file("game") == opening("both", "easy") + "C2 -\n"
+    expect read_file("game") == "# Mine\n" + opening("both", "easy") + "C2 -\n"
   })
 }
 

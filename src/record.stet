@@ -1,4 +1,4 @@
-// A game's record: its settings, its opening and its swings, and the text that they're kept as.
+// A game's record: its settings, opening, swings and comments, and the text that they're kept as.
 import ./channels { Berth }
 import ./command { Change }
 import ./computer { Level }
@@ -17,11 +17,15 @@ pub table is_human(humans: Humans, side: Side) -> Bool {
   _                | _       => false
 }
 
-pub data Record { town: u64, humans: Humans, level: Level, played: History }
+// Comment lines, each with its line feed, by how many of the record's own lines come before them.
+// They're bytes, since a comment needn't be UTF-8.
+pub type Comments = Map<Int, List<u8>>
+
+pub data Record { town: u64, humans: Humans, level: Level, played: History, comments: Comments }
 
 pub fn Record.apply(edit self, change: Change) {
   // It sets just what was named. The positions hold the turn, the places and the locks.
-  claim @played == old @played and @town == old @town
+  claim @played == old @played and @town == old @town and @comments == old @comments
   claim @humans == if change is :play(humans) { humans } else { old @humans }
   claim @level == if change is :level(level) { level } else { old @level }
 
@@ -29,6 +33,14 @@ pub fn Record.apply(edit self, change: Change) {
     :play(humans) => @humans = humans
     :level(level) => @level = level
   }
+}
+
+// The record as it stood when this round began, without the comments that follow a later swing.
+pub fn Record.before_round(self, round: Int) -> Record? {
+  var earlier = Record { ..self, played: try @played.before_round(round) }
+  line_count = Field.all.size + earlier.played.swings.size
+  earlier.comments.retain((lines_before, _) => lines_before <= line_count)
+  earlier
 }
 
 fn place_name(place: Place) -> Text {
@@ -42,7 +54,7 @@ fn berth_name(berth: Berth) -> Text {
   if berth is :above(bridge) { bridge.name() } else { "sea" }
 }
 
-pub fn Record.text(self) -> Text {
+pub fn Record.contents(self) -> List<u8> {
   opening = @played.positions[0]
   glyphs = town.bridges.map(bridge => opening.spans.heading(bridge).glyph)
   var lines: List<Text> = [
@@ -55,7 +67,14 @@ pub fn Record.text(self) -> Text {
   ]
 
   for at, swing in @played.swings { lines.push(report.notation(@played.positions[at], swing)) }
-  lines.join("\n") + "\n"
+
+  var contents = List<u8>()
+  for at in 0..=lines.size {
+    if @comments.get(at) is some(comments) { contents.extend(comments) }
+    if lines.get(at) is some(line) { contents.extend("{line}\n") }
+  }
+
+  contents
 }
 
 // The first line that's wrong. In a record that stops short, it's the one after the last.
@@ -71,9 +90,14 @@ table Field | expected: Str {
   barges    | "four places, such as C2 or sea"
 }
 
-type Lines { rest: [u8], number: Int = 0 }
+type Lines {
+  rest: [u8],
+  number: Int = 0,
+  given: Int = 0,  // how many `next` has returned
+  comments: Comments = Map(),
+}
 
-// The next line that isn't blank or a comment, trimmed and in lower case.
+// The next line that isn't blank or a comment, trimmed and in lower case. Comments are set aside.
 fn Lines.next(edit self) -> Text? {
   loop {
     @number += 1
@@ -82,7 +106,14 @@ fn Lines.next(edit self) -> Text? {
     (first, others) = @rest.cut('\n')
     @rest = others else []
     line = first.trim()
-    if not (line.is_empty() or line.starts_with("#")) { return line.utf8_lossy().lower_ascii() }
+    if line.starts_with("#") {
+      edit comments = @comments.get_or_insert(@given, [])
+      comments.extend(line)
+      comments.push('\n')
+    } else if not line.is_empty() {
+      @given += 1
+      return line.utf8_lossy().lower_ascii()
+    }
   }
 }
 
@@ -167,5 +198,5 @@ pub fn parse(contents: [u8]) -> Record {
     played.add(swing)
   }
 
-  Record { town: number, humans, level, played }
+  Record { town: number, humans, level, played, comments: lines.comments }
 }

@@ -33,7 +33,7 @@ test "a record gives the settings, the opening and the swings" {
   expect (kept.town, kept.humans, kept.level) == (7, :party, :normal)
   expect kept.played.positions[0] == Game(layout, guests, barges)
   expect kept.played.swings == [left("C2"), left("C1")]
-  expect kept.text() == text
+  expect kept.contents() == text.bytes
 }
 
 test "whatever is written reads back the same" (
@@ -50,15 +50,15 @@ test "whatever is written reads back the same" (
     if played.now().allows(swing) { played.add(swing) }
   }
 
-  kept = Record { town: number, humans, level, played }
+  kept = Record { town: number, humans, level, played, comments: Map() }
   if played.positions[0].is_over() {
-    expect parse(kept.text()) fails BadLine { number: 5 | 6, .. }
+    expect parse(kept.contents()) fails BadLine { number: 5 | 6, .. }
   } else {
-    expect parse(kept.text()) == kept
+    expect parse(kept.contents()) == kept
   }
 }
 
-test "reading ignores case, spaces, blank lines and comments, and takes any form of swing" {
+test "reading ignores case, spaces and blank lines, sets comments aside, and takes any swing" {
   loose = concat([
     "\u{feff}# A puzzle\r\n\r\n  TOWN \t 7 \r\nPlay Party\nlevel  NORMAL\n  # caf",
     [0xe9],
@@ -66,7 +66,8 @@ test "reading ignores case, spaces, blank lines and comments, and takes any form
     each("c2l", "C2  LEFT", " c2- ", "c2 L"),
     "\nc1 left",
   ])
-  expect parse(loose) == parse(sample.join("\n"))
+  comments = Map.of_pairs([(0, concat(["# A puzzle\n"])), (3, concat(["# caf", [0xe9], "\n"]))])
+  expect parse(loose) == Record { ..parse(sample.join("\n")), comments }
 }
 
 test "guests may open on spans and in the church, and barges anywhere" {
@@ -178,6 +179,6 @@ test "whatever comments are read are written back, each after the line that it f
     }
   }
 
-  text = parse(written.join(if is_crlf { "\r\n" } else { "\n" })).text()
-  expect concat([text]) == concat([kept.join("\n"), "\n"])
+  loaded = parse(written.join(if is_crlf { "\r\n" } else { "\n" }))
+  expect loaded.contents() == concat([kept.join("\n"), "\n"])
 }

@@ -28,35 +28,35 @@ pub fn Saver.adopt(edit self, path: Path, contents: [u8]) {
 }
 
 // Saves the record, and makes this the file in use. If it fails, the earlier file stays in use.
-pub fn Saver.start(edit self, name: Str, path: Path, record: Str) {
+pub fn Saver.start(edit self, name: Str, path: Path, record: [u8]) {
   target = Target { name, path }
   @save(target, @find_own(path), record)
-  @own_files.push(OwnFile { path, contents: [copy record.bytes] })
+  @own_files.push(OwnFile { path, contents: [copy record] })
   @in_use = target
 }
 
 // Saves the record to the file in use, if there is one.
-pub fn Saver.keep_current(edit self, record: Str) {
+pub fn Saver.keep_current(edit self, record: [u8]) {
   target = @in_use else return
   last = @own_files.size - 1
   @save(target, last, record)
-  @own_files[last].contents = [copy record.bytes]
+  @own_files[last].contents = [copy record]
 }
 
 // `own` is the file's place in `own_files`, if it has one.
-fn Saver.save(edit self, target: Target, own: Int?, record: Str) {
+fn Saver.save(edit self, target: Target, own: Int?, record: [u8]) {
   @write(target.path, record) catch e {
     if e.reason is :exists | :changed {
       fail Refusal { name: target.name, reason: "it already exists" }
     }
 
     // A failing disk can report an error for a save that it has made.
-    if own is some(at) { @own_files[at].contents.push_unique(copy record.bytes) }
+    if own is some(at) { @own_files[at].contents.push_unique(copy record) }
     fail Refusal { name: target.name, reason: "{e.reason}" }
   }
 }
 
-fn Saver.write(self, path: Path, record: Str) {
+fn Saver.write(self, path: Path, record: [u8]) {
   // It only replaces a file at one of this run's paths, which holds what's noted for that file.
   claim before file_changes.Snapshot.replace_if_unchanged(seen, replaced, _, _) {
     any Saver.find_own(_, checked) returned some(at) {

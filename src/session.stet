@@ -52,7 +52,7 @@ fn hint(now: Game) {
 
 // The player may save wherever they could with any other program.
 fn save(kept: Record, name: Str, edit saver: Saver) {
-  saver.start(name, system.any_path(name), kept.text()) catch refusal {
+  saver.start(name, system.any_path(name), kept.contents()) catch refusal {
     return Console.print(refusal.message())
   }
 
@@ -184,7 +184,7 @@ pub fn play(start: Record, opening_rng: Rng, edit saver: Saver, is_loaded: Bool 
     }
 
     is_new_turn = action is :swing(_)
-    saver.keep_current(kept.text()) catch refusal { Console.print(refusal.message()) }
+    saver.keep_current(kept.contents()) catch refusal { Console.print(refusal.message()) }
   }
 
   end = kept.played.now()

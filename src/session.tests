@@ -11,9 +11,10 @@ fn transcript(
   level: Level = :normal,
   seed: Int = 0,
 ) -> Text {
+  kept = Record { town: 0, humans, level, played: History(start), comments: Map() }
   var saver = Saver()
   with Stdin = FakeStdin.new(typed), Console = FakeStdout.new() {
-    play(Record { town: 0, humans, level, played: History(start) }, random.new(seed), edit saver)
+    play(kept, random.new(seed), edit saver)
     Console.out.utf8_lossy()
   }
 }

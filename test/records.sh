@@ -41,3 +41,9 @@ level easy' | head -n 400
 test "$(grep -c '^You now play the Best Man\.$' transcript)" = 200
 test "$(grep -c '^Type play and then' transcript)" = 1
 cmp late whole
+
+# A huge record's comments are all kept, through a whole game's saves, even one that isn't text.
+{ head -n 6 whole; yes '# comment' | head -n 2000000; printf '# \377\376\n'; } > wordy
+{ cat wordy; tail -n +7 whole; } > expected
+"$PROGRAM" --load wordy --save wordy > transcript
+cmp wordy expected
