@@ -133,3 +133,26 @@ test "an earlier file that's out of reach doesn't stop a later one" {
   saver.keep_current("2")
   expect held("game") == "2"
 }
+
+// Saves to a, then twice through a link to it, which is then removed.
+fn saver_of_lost_link() -> Saver {
+  var saver = saver_of("a", "old")
+  file_details.make_symlink("a", "l")
+  saver.start_at("l", "old")
+  saver.keep_current("new")
+  io.remove("l")
+  saver
+}
+
+test "a file that someone has changed is left alone once the link it was saved by is gone" {
+  var saver = saver_of_lost_link()
+  io.save("a", "old")
+  expect saver.start_at("a", "new") fails Refusal { name: "a", reason: "it already exists" }
+  expect held("a") == "old"
+}
+
+test "if nobody has changed it, it's still this run's own" {
+  var saver = saver_of_lost_link()
+  saver.start_at("a", "newer")
+  expect held("a") == "newer"
+}
