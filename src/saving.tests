@@ -156,3 +156,105 @@ test "if nobody has changed it, it's still this run's own" {
   saver.start_at("a", "newer")
   expect held("a") == "newer"
 }
+
+// A slow model, which knows each file by where it really is. The name l is sometimes a link to
+// another file, and d is sometimes a link to the folder that they're all in.
+type File = a | b | l
+type Version = Int where 0 <= it < 3
+
+type Step =
+  | save(File, is_through_d: Bool, Version)
+  | swing(Version)
+  | write(File, Version)  // This step and the rest are someone else's.
+  | remove(File)
+  | link_l(is_to_a: Bool)
+  | toggle_d
+
+type Model {
+  on_disk: Map<File, Version> = Map(),
+  last_saved: Map<File, Version> = Map(),
+  l_leads_to: File? = none,
+  has_d: Bool = false,
+  in_use: (File, Bool)? = none,
+}
+
+fn Model.file_at(self, name: File) -> File {
+  if name is :l { @l_leads_to else name } else { name }
+}
+
+// Returns whether the save is made.
+fn Model.save(edit self, name: File, is_through_d: Bool, version: Version) -> Bool {
+  file = @file_at(name)
+  is_free = if @on_disk.has(file) {
+    @on_disk.get(file) == @last_saved.get(file)
+  } else {
+    file == name
+  }
+
+  if not is_free or (is_through_d and not @has_d) { return false }
+  @on_disk[file] = version
+  @last_saved[file] = version
+  @in_use = (name, is_through_d)
+  true
+}
+
+fn Model.remove(edit self, name: File) {
+  io.remove(system.any_path(name.name))
+  _ = @on_disk.swap_remove(name)
+  if name is :l { @l_leads_to = none }
+}
+
+fn succeeds_in(saving: fn() fails Refusal) -> Bool {
+  saving() catch _ { return false }
+  true
+}
+
+// Takes the step in the model, and for real.
+fn Model.take_step(edit self, step: Step, edit saver: Saver) {
+  match step {
+    :save(name, is_through_d, version) => {
+      path = if is_through_d { "d/{name.name}" } else { name.name }
+      expect succeeds_in(() => saver.start_at(path, "{version}"))
+        == @save(name, is_through_d, version)
+    }
+    :swing(version) => {
+      (name, is_through_d) = @in_use else return
+      expect succeeds_in(() => saver.keep_current("{version}"))
+        == @save(name, is_through_d, version)
+    }
+    :write(name, version) => {
+      io.save(system.any_path(name.name), "{version}")
+      @on_disk[@file_at(name)] = version
+    }
+    :remove(name) => @remove(name)
+    :link_l(is_to_a) => {
+      file: File = if is_to_a { :a } else { :b }
+      @remove(:l)
+      file_details.make_symlink(system.any_path(file.name), "l")
+      @l_leads_to = file
+    }
+    :toggle_d => {
+      if @has_d { io.remove("d") } else { file_details.make_symlink(".", "d") }
+      @has_d = not @has_d
+    }
+  }
+}
+
+test "whatever happens to files and links, a save replaces just what this run left there" (
+  steps: [Step; 24],
+) {
+  var saver = Saver(), model = Model {}
+  for step in steps {
+    model.take_step(step, edit saver)
+    for name in File.all {
+      if model.on_disk.get(model.file_at(name)) is some(version) {
+        expect held(name.name) == "{version}"
+      } else {
+        expect io.stat(system.any_path(name.name)) is none
+      }
+    }
+
+    expect (file_details.metadata("l", follow: false)?.kind == :link)
+      == (model.l_leads_to is not none)
+  }
+}
