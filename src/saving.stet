@@ -1,6 +1,7 @@
 // Keeps a game's record in a file, without ever replacing a file that isn't this run's own.
 import file_changes
 import io
+import system
 
 pub data Refusal { name: Text, reason: Text }
 
@@ -10,13 +11,11 @@ pub fn Refusal.message(self) -> Text { "Can't save to {@name}: {@reason}." }
 data Target { name: Text, path: Path }
 
 // A file that this run saved or loaded, and what it may hold if nobody else has changed it since.
-// That's one thing, unless a save has failed.
-data OwnFile { path: Path, contents: List<List<u8>> }
+// That's one thing, unless a save has failed. It's known by its real place, since a link can
+// change.
+data OwnFile { place: Text, stat: io.Stat?, contents: List<List<u8>> }
 
-pub type Saver {
-  in_use: Target? = none,
-  own_files: List<OwnFile> = [],  // in the order they were named, so the one in use is last
-}
+pub type Saver { in_use: Target? = none, own_files: List<OwnFile> = [] }
 
 pub fn Saver.new() -> Saver { Saver {} }
 
@@ -24,36 +23,47 @@ pub fn Saver.new() -> Saver { Saver {} }
 pub fn Saver.adopt(edit self, path: Path, contents: [u8]) {
   require @in_use is none
 
-  @own_files.push(OwnFile { path, contents: [copy contents] })
+  @note(path, contents)
+}
+
+fn Saver.note(edit self, path: Path, contents: [u8]) {
+  place = real_place(path)
+  @own_files.push(OwnFile { place, stat: stat_of(path), contents: [copy contents] })
 }
 
 // Saves the record, and makes this the file in use. If it fails, the earlier file stays in use.
 pub fn Saver.start(edit self, name: Str, path: Path, record: [u8]) {
   target = Target { name, path }
-  @save(target, @find_own(path), record)
-  @own_files.push(OwnFile { path, contents: [copy record] })
+  @save(target, record)
   @in_use = target
 }
 
 // Saves the record to the file in use, if there is one.
 pub fn Saver.keep_current(edit self, record: [u8]) {
   target = @in_use else return
-  last = @own_files.size - 1
-  @save(target, last, record)
-  @own_files[last].contents = [copy record]
+  @save(target, record)
 }
 
-// `own` is the file's place in `own_files`, if it has one.
-fn Saver.save(edit self, target: Target, own: Int?, record: [u8]) {
+fn Saver.save(edit self, target: Target, record: [u8]) {
+  own = @find_own(target.path)
   @write(target.path, record) catch e {
     if e.reason is :exists | :changed {
       fail Refusal { name: target.name, reason: "it already exists" }
     }
 
     // A failing disk can report an error for a save that it has made.
-    if own is some(at) { @own_files[at].contents.push_unique(copy record) }
+    if own is some(at) {
+      @own_files[at].contents.push_unique(copy record)
+    } else if @in_use?.name == target.name {
+      @note(target.path, record)
+    }
+
     fail Refusal { name: target.name, reason: "{e.reason}" }
   }
+
+  // A save by a hard link makes a new file, and leaves the noted one as it was.
+  if own is some(at) and @own_files[at].is_at(target.path) { _ = @own_files.remove(at) }
+  @note(target.path, record)
 }
 
 fn Saver.write(self, path: Path, record: [u8]) {
@@ -77,8 +87,25 @@ fn Saver.write(self, path: Path, record: [u8]) {
   seen.replace_if_unchanged(path, record)
 }
 
-// If a file was named more than once, only the latest note of its contents counts.
-// An earlier file that can't be reached any more mustn't stop a later one from being saved.
+// The note for the file that's really at this path. Failing that, it may be a second name for the
+// very file that was noted, such as a hard link.
 fn Saver.find_own(self, path: Path) -> Int? {
-  @own_files.find_last_where(own => io.is_same_file(own.path, path) catch _ { false })
+  (place, stat) = (real_place(path), stat_of(path))
+  @own_files.find_last_where(own => own.place == place)
+    else @own_files.find_last_where(own => own.stat == stat and own.is_at(path))
+}
+
+// An earlier file that can't be reached any more mustn't stop a later one from being saved.
+fn OwnFile.is_at(self, path: Path) -> Bool {
+  io.is_same_file(system.any_path(@place), path) catch _ { false }
+}
+
+fn stat_of(path: Path) -> io.Stat? {
+  io.stat(path) catch _ { none }
+}
+
+// The file's path with no link in it. Below the working folder it's relative, so that it holds if
+// that folder is renamed. A path that can't be followed stands for itself.
+fn real_place(path: Path) -> Text {
+  io.real_path(path).trim_prefix("{io.real_path(".")}/") catch _ { path.display() }
 }

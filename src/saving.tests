@@ -258,3 +258,41 @@ test "whatever happens to files and links, a save replaces just what this run le
       == (model.l_leads_to is not none)
   }
 }
+
+test "a hard link to a file is saved as a file of its own, and both stay this run's" {
+  var saver = saver_of("a", "1")
+  file_details.make_hard_link("a", "twin")
+  saver.start_at("twin", "2")
+  expect (held("a"), held("twin")) == ("1", "2")
+  saver.start_at("a", "3")
+  expect (held("a"), held("twin")) == ("3", "2")
+}
+
+test "a file that's moved is followed by a link in its place, but a copy isn't" {
+  var saver = saver_of("a", "1")
+  io.rename("a", "moved")
+  file_details.make_symlink("moved", "a")
+  saver.keep_current("2")
+  expect held("moved") == "2"
+
+  io.remove("a")
+  io.save("a", "1")
+  expect saver.keep_current("3") fails Refusal { reason: "it already exists", .. }
+
+  saver.start_at("moved", "3")
+  io.copy_file("moved", "copied")
+  io.remove("moved")
+  file_details.make_symlink("copied", "moved")
+  expect saver.keep_current("4") fails Refusal { reason: "it already exists", .. }
+  expect (held("a"), held("copied")) == ("1", "3")
+}
+
+test "wherever the disk fails in making a file in place of a link, it's this run's own" {
+  var saver = saver_of_lost_link()
+  Fs.failing_changes = [each(0..20)]
+  saver.keep_current("newer") catch _ {}
+
+  Fs.failing_changes = []
+  saver.keep_current("newest")
+  expect (held("a"), held("l")) == ("new", "newest")
+}

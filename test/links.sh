@@ -1,0 +1,66 @@
+#!/bin/sh
+# Changes real files and links under the built program, $PROGRAM. It runs in an empty folder.
+set -e
+
+# Keeps what's printed before the next prompt in $answer.
+await_prompt() {
+  answer=
+  while IFS= read -r line <&4; do
+    case $line in
+      Round*) return ;;
+      "Can't save"* | Saving*) answer=$line ;;
+    esac
+  done
+  exit 1
+}
+
+start() {
+  mkfifo typed printed
+  timeout 60 "$PROGRAM" "$@" < typed > printed &
+  exec 3> typed 4< printed
+  rm typed printed
+  await_prompt
+}
+
+# Types a line, and expects this to be said about saving.
+say() {
+  printf '%s\n' "$1" >&3
+  await_prompt
+  test "$answer" = "$2" || { echo "After $1: $answer"; exit 1; }
+}
+
+finish() {
+  exec 3>&-
+  cat <&4 > /dev/null
+  wait $!
+}
+
+# A file is still known once the link that it was saved by is gone.
+start --town 7 --play both --save a
+ln -s a l
+cp a old
+say 'save l' 'Saving to l.'
+say 'c2 -' ''
+cp a new
+rm l
+cp old a
+say 'save a' "Can't save to a: it already exists."
+cmp a old
+cp new a
+say 'save a' 'Saving to a.'
+finish
+
+# Saving goes on if the working folder is renamed, whether or not its name is text.
+for folder in plain "$(printf 'caf\351')"; do
+  mkdir "$folder"
+  cd "$folder"
+  start --town 7 --play both --save a
+  say 'c2 -' ''
+  mv "../$folder" "../$folder.moved"
+  cp a copy
+  mv copy a
+  say 'c1 -' ''
+  test "$(tail -n 1 a)" = 'C1 -'
+  finish
+  cd -P ..
+done
