@@ -296,3 +296,16 @@ test "wherever the disk fails in making a file in place of a link, it's this run
   saver.keep_current("newest")
   expect (held("a"), held("l")) == ("new", "newest")
 }
+
+test "a removed file is made again through a link, which is kept" {
+  io.save("a", "1")
+  file_details.make_symlink("a", "l")
+  var saver = Saver()
+  saver.adopt("l", "1")
+  saver.start_at("l", "1")
+  saver.keep_current("2")
+
+  io.remove("a")
+  if each(true, false) { saver.keep_current("3") } else { saver.start_at("l", "3") }
+  expect held("a") == "3" and file_details.link_target("l") == "a".bytes
+}
