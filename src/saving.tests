@@ -182,13 +182,14 @@ fn Model.file_at(self, name: File) -> File {
   if name is :l { @l_leads_to else name } else { name }
 }
 
-// Returns whether the save is made.
+// Returns whether the save is made. A missing file is made by its own name, or by a link if it was
+// this run's.
 fn Model.save(edit self, name: File, is_through_d: Bool, version: Version) -> Bool {
   file = @file_at(name)
   is_free = if @on_disk.has(file) {
     @on_disk.get(file) == @last_saved.get(file)
   } else {
-    file == name
+    file == name or @last_saved.has(file)
   }
 
   if not is_free or (is_through_d and not @has_d) { return false }
@@ -308,4 +309,33 @@ test "a removed file is made again through a link, which is kept" {
   io.remove("a")
   if each(true, false) { saver.keep_current("3") } else { saver.start_at("l", "3") }
   expect held("a") == "3" and file_details.link_target("l") == "a".bytes
+}
+
+test "wherever the links to a removed file are, they make it again, and no other broken one does" {
+  io.make_folders("games/old")
+  var saver = saver_of("games/a", "1")
+  io.remove("games/a")
+  file_details.make_symlink("games", "folder")
+  file_details.make_symlink("a", "games/near")
+
+  (target, is_own) = each(
+    ("../a", true),
+    ("./../../games/a", true),
+    ("../../folder/a", true),
+    ("../near", true),
+    ("a", false),
+    ("../b", false),
+    ("../../a", false),
+    ("../a/a", false),
+  )
+  file_details.make_symlink(system.any_path(target), "games/old/l")
+  if is_own {
+    saver.start_at("games/old/l", "2")
+    expect held("games/a") == "2"
+  } else {
+    expect saver.start_at("games/old/l", "2") fails Refusal { reason: "it already exists", .. }
+    expect io.stat("games/old/l") is none and not io.exists("games/a")
+  }
+
+  expect file_details.link_target("games/old/l") == target.bytes
 }
