@@ -43,7 +43,7 @@ None.
 - A refused line, `try`, `routes`, `hint`, `map`, `help`, `history` and `save` cost no turn, and don't change the computer's play.
 - `quit` or the end of input leaves the game with no winner, and exits with 0. Nothing is saved unless `save` or `--save` has named a file.
 - Any change that someone else makes to the file counts, even adding a comment or taking out the last swing. Each save then says that it already exists.
-- A file that this run may replace is known by where it really is, so it can be named by any path or link to it, whatever became of the link that it was saved by. If it's moved, it only stays this run's own while its old path leads to it. A pipe or a device is never saved over. If the file in use is removed, the next swing or change of setting makes it again.
+- A file that this run may replace is known by where it really is, so it can be named by any path or link to it, whatever became of the link that it was saved by. If it's moved, it only stays this run's own while its old path leads to it. A pipe or a device is never saved over. If the file in use is removed, the next swing or change of setting makes it again. That works through a link too, as does `save`, and the link is kept. A broken link that leads to no file of this run's is refused.
 - A save that fails after a swing or a change of setting is tried again after the next of either. The setting changes all the same. `save` with no name is an unknown command.
 - Saving writes the record afresh, so a loaded file loses its blank lines. The barges keep the order that they were dealt or read in, since their voyages are told in that order.
 - Every save of a loaded game, to any file, has its comments word for word and in order, without the spaces around them, even if they aren't UTF-8. Each stays after the record line that it followed, or at the top, and new swings come after them all. With `--round`, those that follow a dropped swing go too.

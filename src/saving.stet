@@ -1,5 +1,6 @@
 // Keeps a game's record in a file, without ever replacing a file that isn't this run's own.
 import file_changes
+import file_details
 import io
 import system
 
@@ -79,9 +80,10 @@ fn Saver.write(self, path: Path, record: [u8]) {
   if not io.exists(path) { return io.save_new(path, record) }
 
   // A game can be loaded from a pipe, but reading that again would wait forever.
-  if io.stat(path)?.kind != :file { fail io.error(path, :exists) }
-  own = @own_files[@find_own(path) else fail io.error(path, :exists)]
+  if io.stat(path) is some(stat) and stat.kind != :file { fail io.error(path, :exists) }
 
+  // A broken link counts as the missing file that it leads to, and the save goes through it.
+  own = @own_files[@find_own(path) else fail io.error(path, :exists)]
   seen = file_changes.snapshot(path)
   if seen.bytes is some(found) and not own.contents.has(found) { fail io.error(path, :exists) }
   seen.replace_if_unchanged(path, record)
@@ -104,8 +106,12 @@ fn stat_of(path: Path) -> io.Stat? {
   io.stat(path) catch _ { none }
 }
 
-// The file's path with no link in it. Below the working folder it's relative, so that it holds if
-// that folder is renamed. A path that can't be followed stands for itself.
+// The path of the file that a save would write, with no link in it, even if the file is missing.
+// Below the working folder it's relative, so that it holds if that folder is renamed. What can't be
+// followed stands for itself.
 fn real_place(path: Path) -> Text {
-  io.real_path(path).trim_prefix("{io.real_path(".")}/") catch _ { path.display() }
+  end = (file_details.resolve_link(path) catch _ { copy path }).display()
+  name_at = (end.find_last('/') else -1) + 1
+  (folder, name) = (system.any_path("{end[..name_at]}."), end[name_at..])
+  "{io.real_path(folder)}/{name}".trim_prefix("{io.real_path(".")}/") catch _ { end }
 }

@@ -50,6 +50,24 @@ cp new a
 say 'save a' 'Saving to a.'
 finish
 
+# A removed file is made again through a link, but no other broken link is followed.
+rm a
+cp old a
+ln -s "$PWD/a" l
+ln -s nowhere broken
+start --load l --save l
+say 'c2 -' ''
+rm a
+say 'c1 -' ''
+test "$(tail -n 1 a)" = 'C1 -'
+rm a
+say 'save broken' "Can't save to broken: it already exists."
+say 'save l' 'Saving to l.'
+test -L l
+test -f a
+test ! -e nowhere
+finish
+
 # Saving goes on if the working folder is renamed, whether or not its name is text.
 for folder in plain "$(printf 'caf\351')"; do
   mkdir "$folder"
