@@ -89,7 +89,7 @@ pub fn Game.swings_needed(self, side: Side) -> Int {
   }
 }
 
-spec fn is_repeat<T: Exact + Equal>(items: [T], at: Int) -> Bool {
+pub spec fn is_repeat<T: Exact + Equal>(items: [T], at: Int) -> Bool {
   require 0 <= at < items.size
 
   any earlier in 0..at { items[earlier] == items[at] }
@@ -180,11 +180,20 @@ pub fn Game.allows(self, swing: Swing) -> Bool {
 }
 
 pub fn Game.has_swing_left(self, side: Side) -> Bool {
+  claim result == (not @is_over() and not (side is :party and @swings_made == 39))
+
   not @is_over() and (side == @turn() or @swings_made + 1 < 2 * rounds_to_bell)
 }
 
 // Whether this may be the side's next swing, if any swing before it is made elsewhere.
 pub fn Game.allows_next(self, side: Side, swing: Swing) -> Bool {
+  claim if side == @turn() { result == @allows(swing) }
+  claim every first: Swing {
+    if side != @turn() and first.bridge != swing.bridge and @allows(first) {
+      @after(first).is_over() or result == @after(first).allows(swing)
+    }
+  }
+
   if side == @turn() { return @allows(swing) }
   @has_swing_left(side) and not swing.reverses(@last_swing)
 }

@@ -37,6 +37,8 @@ pub fn Record.apply(edit self, change: Change) {
 
 // The record as it stood when this round began, without the comments that follow a later swing.
 pub fn Record.before_round(self, round: Int) -> Record? {
+  claim result?.played == @played.before_round(round)
+
   var earlier = Record { ..self, played: try @played.before_round(round) }
   line_count = Field.all.size + earlier.played.swings.size
   earlier.comments.retain((lines_before, _) => lines_before <= line_count)
