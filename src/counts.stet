@@ -58,7 +58,9 @@ fn best_next_turn(now: Game, side: Side, count_after: fn(Spans) -> Int) -> Int {
 // Only the next turn is tried, since after that no shortest route needs a forbidden swing.
 pub fn for_guest(now: Game, place: Place) -> Int {
   claim if now.has_swing_left(:party) {
-    is_least(now, :party, result, spans => after_walking(spans, place))
+    is_least(now, :party, result, spans => {
+      streets.swings_to_church(spans, streets.walk(spans, place))
+    })
   } else {
     result == streets.swings_to_church(now.spans, place)
   }
@@ -74,7 +76,9 @@ fn after_walking(spans: Spans, from: Place) -> Int {
 // A barge that's stopped waits while its way is cleared, but one that isn't sails after any swing.
 pub fn for_barge(now: Game, berth: Berth) -> Int {
   claim if now.has_swing_left(:barges) and not channels.is_at_rest(now.spans, now.guests, berth) {
-    is_least(now, :barges, result, spans => after_sailing(spans, now.guests, berth))
+    is_least(now, :barges, result, spans => {
+      Chart(spans, now.guests).swings_to_sea(channels.sail(spans, now.guests, berth))
+    })
   } else {
     result == Chart(now.spans, now.guests).swings_to_sea(berth)
   }

@@ -12,8 +12,7 @@ pub fn Refusal.message(self) -> Text { "Can't save to {@name}: {@reason}." }
 data Target { name: Text, path: Path }
 
 // A file that this run saved or loaded, and what it may hold if nobody else has changed it since.
-// That's one thing, unless a save has failed. It's known by its real place, since a link can
-// change.
+// That's one thing, unless a save has failed. It's known by its real place, as links can change.
 data OwnFile { place: Text, stat: io.Stat?, contents: List<List<u8>> }
 
 pub type Saver { in_use: Target? = none, own_files: List<OwnFile> = [] }
@@ -68,7 +67,8 @@ fn Saver.save(edit self, target: Target, record: [u8]) {
 }
 
 fn Saver.write(self, path: Path, record: [u8]) {
-  // It only replaces a file at one of this run's paths, which holds what's noted for that file.
+  // It only replaces a file that it knows for this run's own, which holds what's noted for that
+  // file.
   claim before file_changes.Snapshot.replace_if_unchanged(seen, replaced, _, _) {
     any Saver.find_own(_, checked) returned some(at) {
       identical(checked, replaced)
