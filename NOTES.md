@@ -34,12 +34,12 @@ None.
 - A guest's route counts the fewest swings that would get them home, taking a step whenever they can. That includes a swing that only stops them from setting off the long way. A swing elsewhere that only passes the time counts as none.
 - The count that's shown for a guest starts with a swing that the Best Man is allowed next. It can't take back his last swing or, when it's his turn, move the locked bridge. It doesn't ask how many rounds are left.
 - Where the bridge ahead is open and empty, the count that's shown for a barge is the least of these, with the guests left where they are: the count from where it would stop, and one more than the count from where each swing that the Harbormaster is allowed next would leave it. On the Best Man's turn, only taking back is barred.
-- A side with no swing left is shown its plain count, which ignores locks. That's the party after the 39th swing, and both sides once the game is over. Forks, the bell and the computer always go by the plain count.
-- On a barge's route, a street counts as one swing, an open span with a rider as two, and a street whose rider can't step off as three.
+- A plain count ignores locks, and holds a barge still while its way is cleared. It's shown for any other barge, and for a side with no swing left. That's the party after the 39th swing, and both sides once the game is over. Forks, the bell and the computer always go by the plain count.
+- In a barge's plain count, a street counts as one swing, an open span with a rider as two, and a street whose rider can't step off as three.
 - Guests start on different islands at the edge of town, and barges above different bridges of the first row, which are all streets.
 - A town is only dealt if the party narrowly won a trial game in it. So a change to the rules or to the computer's play would break rule 7.
 - Easy looks one swing ahead, at 12 swings picked at random. Normal looks two ahead at all of them, and hard four. Each would rather win sooner, and lose later.
-- A hint is what hard would play, whatever the computer's level.
+- A hint is a swing that hard rates best, whatever the computer's level, though hard may pick an equal one.
 - A refused line, `try`, `routes`, `hint`, `map`, `help`, `history` and `save` cost no turn, and don't change the computer's play.
 - `quit` or the end of input leaves the game with no winner, and exits with 0. Nothing is saved unless `save` or `--save` has named a file.
 - Any change that someone else makes to the file counts, even adding a comment or taking out the last swing. Each save then says that it already exists.

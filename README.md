@@ -47,6 +47,12 @@ Swing a bridge by typing `c2 left` or `c2 right`, or the shape that you want, as
 `try c2 left` says what a swing would do, and `history` lists the swings so far, with the standing
 after each. There are also `routes`, `hint`, `map`, `help` and `quit`.
 
+**The counts** in `routes`, `try`, `history` and the standing are the swings that each route needs
+if nobody interferes. A guest's allows for the swings that the Best Man may not make next, and a
+barge with an open, empty bridge ahead is counted from where the Harbormaster's next turn could
+leave it. Forks and the computer's choices go by a *plain count*, which allows for neither. That's
+also what's shown for a side with no swing left, so locks don't count at the bell.
+
 **Changing sides or level.** On any of your turns, `play party`, `play barges`, `play both` or `play
 neither` sets the sides that people play, from that turn on. `level easy`, `level normal` or `level
 hard` sets the computer's level, from its next swing on. Neither costs a turn, and the file in use,
@@ -64,11 +70,13 @@ computer swings straight away, and after `play neither` it plays on to the end.
 force, and writes it again after every swing or change of setting until you name another file.
 Neither `save` nor `history` costs a turn. An existing file is only replaced if this run saved it,
 or loaded it without `--round`, and nobody has changed it since. If a save fails, you're told why
-and play goes on, with the earlier file still in use.
+and play goes on, with the earlier file still in use. If the last save of a game fails, the program
+still exits with 0. A file of this run's that has been removed is made again, even through a link.
 
 **Loading.** `--load` lists the swings so far and carries on, just as the unbroken game would have.
 A finished game shows its last map and verdict. Loading alone writes nothing. `--round N` keeps only
-the swings before round N, which the game must have reached while still in play.
+the swings before round N, which the game must have reached while still in play. It keeps the
+record's latest settings, so it may need `--play`: after `play neither`, there's no turn to retry.
 
 **A record** is a text file, so you can set a puzzle by writing one:
 
@@ -87,7 +95,9 @@ the swings before round N, which the game must have reached while still in play.
   (column,row from the northwest, so the church is `4,3`) or a span (`C2`). Each barge is above a
   bridge, or at `sea`.
 - The swings follow, the Best Man's first, in any form that a player may type.
-- Letter case, extra spaces, blank lines and lines that start with `#` are ignored.
+- Letter case, extra spaces and blank lines are ignored.
+- Lines that start with `#` are comments. Every save keeps them, each after the line that it
+  followed, except that `--round` drops those that follow a dropped swing.
 
 The whole record is checked first. A malformed or missing line, an opening with a side already home,
 a forbidden swing or a swing after the end is refused: the program exits with 1, and gives the
@@ -114,17 +124,25 @@ For every position and every allowed swing:
   or step between a span and an island that it rests on.
 - On their side's turn, every guest who can step nearer the church does, the others stay put, and
   every barge sails until it's stopped. At a fork, each goes the way that NOTES.md says.
-- A barge's count is the fewest swings that would clear a way to the sea from where it is now,
-  including those that land a rider. It may really need more, if a guest steps on later, or if the
-  bridge ahead is already open and it sails off before that way is clear.
+
+**The counts**
+
+- A barge's plain count is the fewest swings that would clear a way to the sea from where it is now,
+  including those that land a rider. It may really need more, if a guest steps on later.
+- For a guest, or a barge that's about to sail, the count to be shown is the least that their side's
+  next turn can give. That's the plain count from where the turn leaves them, plus one unless it
+  only passes the time. The swings tried are just those that the rules would allow on that turn,
+  if any swing before it is made elsewhere.
+- For a stopped barge, and for a side with no swing left, it's the plain count. So once the game is
+  over, the totals are the ones that the bell goes by.
 - A side's total counts the route from each place once.
 
 **The ending**
 
 - The game is over exactly when a side is home or 40 swings have been made, and then no swing is
   allowed. No swing brings both sides home.
-- The winner is the side that's home, or else the side whose routes need fewer swings. If they are
-  level, it's a draw.
+- The winner is the side that's home, or else the side whose routes need fewer swings by the plain
+  count. If they are level, it's a draw.
 
 **The computer**
 
@@ -162,8 +180,8 @@ For every position and every allowed swing:
 
 - They start from what the prompt hands to the game. That this is the swing or change that you
   typed, and that none is dropped on the way, is only tested.
-- The swings that a guest's route needs are only proved to be from 0 to 10. Forks, the bell and the
-  computer's score go by that count as the program makes it.
+- A guest's plain count is only proved to be from 0 to 10. Forks, the bell, the computer's score and
+  the count that's shown go by it as the program makes it.
 - Making a swing is proved to finish. Neither that nor the computer's choice can crash, short of
   running out of stack or memory. The other proofs are about calls that return.
 - They don't show that the score is a good guide to winning, or that a trial game makes a town fair.
@@ -174,7 +192,8 @@ For every position and every allowed swing:
 
 ## What's only tested
 
-- That a guest's count is the fewest swings that would really get them home.
+- That the count shown for a guest is exactly the fewest swings that allowed play needs to get them
+  home, and likewise for a barge if no guest gets in its way.
 - Looking up a barge's count by its place, and that right is clockwise.
 - Which swings easy overlooks, which of two equally good swings the computer picks, and the weights
   in its score.
@@ -182,7 +201,9 @@ For every position and every allowed swing:
   around leaves the computer's play alone, and that `try` prints what the swing goes on to do.
 - The map (which shows each guest exactly once), the commentary, the history, the verdict and the
   commands.
-- That a record's text is written and read correctly, and that a refusal names the first bad line.
+- That a record's text is written and read correctly, that its comments are kept, and that a refusal
+  names the first bad line.
+- Which file a name or a link stands for, and that a removed file is made again.
 - That a loaded game as a whole goes on as the unbroken one would, even after a change of sides.
 - That the file is saved after every swing and change of setting, and that a kill, a power cut or a
   failing disk leaves a whole record.
