@@ -339,3 +339,44 @@ test "wherever the links to a removed file are, they make it again, and no other
 
   expect file_details.link_target("games/old/l") == target.bytes
 }
+
+fn turn_link(link: Str, target: Str) {
+  io.remove(system.any_path(link))
+  file_details.make_symlink(system.any_path(target), system.any_path(link))
+}
+
+// Loads the file a by the link l.
+fn saver_of_link() -> Saver {
+  io.save("a", "1")
+  turn_link("l", "a")
+  var saver = Saver()
+  saver.adopt("l", "1")
+  saver
+}
+
+fn move_with_link() {
+  io.rename("a", "b")
+  turn_link("l", "b")
+}
+
+test "a file that moves is still saved if its link follows, and the link is kept" {
+  var saver = saver_of_link()
+  is_in_use = each(true, false)
+  if is_in_use { saver.start_at("l", "1") }
+
+  move_with_link()
+  if is_in_use { saver.keep_current("2") } else { saver.start_at("l", "2") }
+  saver.keep_current("3")
+  expect held("b") == "3" and file_details.link_target("l") == "b".bytes
+  expect not io.exists("a")
+}
+
+test "so is one whose folder moves, if the folder's link follows" {
+  io.make_folders("saves")
+  turn_link("d", "saves")
+  var saver = saver_of("d/a", "1")
+  io.rename("saves", "kept")
+  turn_link("d", "kept")
+  saver.keep_current("2")
+  expect held("kept/a") == "2" and file_details.link_target("d") == "kept".bytes
+}

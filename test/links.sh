@@ -82,3 +82,34 @@ for folder in plain "$(printf 'caf\351')"; do
   finish
   cd -P ..
 done
+
+# It also goes on if a folder above is renamed, for a file that was saved or only loaded.
+rm new
+mkdir -p top/here
+cd top/here
+start --town 7 --play both --save ../a
+say 'c2 -' ''
+mv ../../top ../../new
+say 'c1 -' ''
+test "$(tail -n 1 ../a)" = 'C1 -'
+say 'save ../a' 'Saving to ../a.'
+finish
+start --load ../a
+say 'c2 /' ''
+mv ../../new ../../newer
+say 'save ../a' 'Saving to ../a.'
+finish
+cd -P ../..
+test "$(tail -n 1 newer/a)" = 'C2 /'
+
+# A file that moves is still saved if its link follows.
+cp old a
+ln -sf a l
+start --load l --save l
+say 'c2 -' ''
+mv a b
+ln -sf b l
+say 'c1 -' ''
+test "$(tail -n 1 b)" = 'C1 -'
+test -L l
+finish
