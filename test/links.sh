@@ -113,3 +113,24 @@ say 'c1 -' ''
 test "$(tail -n 1 b)" = 'C1 -'
 test -L l
 finish
+
+# It's the same file if it's only touched. A copy isn't, even with its times, and even if the disk
+# gives it the number of the removed original. That holds for an earlier file too.
+for later in l other; do
+  rm b
+  cp old a
+  ln -sf a l
+  start --load l --save l
+  touch -t 200001010000 a
+  mv a b
+  ln -sf b l
+  say 'c2 -' ''
+  say "save $later" "Saving to $later."
+  cp -p b backup
+  rm b
+  cp -p backup b.restored
+  ln -sf b.restored l
+  say 'save l' "Can't save to l: it already exists."
+  finish
+  mv b.restored b
+done
