@@ -1,7 +1,7 @@
 # Notes
 
 ## Open questions about the spec
-None.
+- Is an identical copy that's put where this run's file was a "copy" under rule 16? Today it's taken for the file itself, as when an editor saves without a change, and so may be replaced. That ends once the real file has been saved in its new place.
 
 ## Rules that must always hold
 1. A bridge never carries foot traffic and lets a barge through at the same time.
@@ -18,6 +18,8 @@ None.
 12. The computer only swings for a side that no person is playing, and at the level in force.
 13. With no interference, a guest's count is exactly the fewest swings that allowed play needs.
 14. Saving keeps a loaded game's comments.
+15. The game keeps being saved while its file's name still leads to that same, unchanged file.
+16. Saving never replaces someone's copy.
 
 ## Other rules
 - The Best Man swings first, and nobody may pass.
@@ -43,7 +45,8 @@ None.
 - A refused line, `try`, `routes`, `hint`, `map`, `help`, `history` and `save` cost no turn, and don't change the computer's play.
 - `quit` or the end of input leaves the game with no winner, and exits with 0. Nothing is saved unless `save` or `--save` has named a file.
 - Any change that someone else makes to the file counts, even adding a comment or taking out the last swing. Each save then says that it already exists.
-- A file that this run may replace is known by where it really is, so it can be named by any path or link to it, whatever became of the link that it was saved by. If it's moved, it only stays this run's own while its old path leads to it. A pipe or a device is never saved over. If the file in use is removed, the next swing or change of setting makes it again. That works through a link too, as does `save`, and the link is kept. A broken link that leads to no file of this run's is refused.
+- A file that this run may replace is known by where it really is, so it can be named by any path or link to it, whatever became of the link that it was saved by. If it's moved, it stays this run's own while its old path, or the name that it was last saved or loaded by, leads to that very file. A pipe or a device is never saved over. If the file in use is removed, the next swing or change of setting makes it again. That works through a link too, as does `save`, and the link is kept. A broken link that leads to no file of this run's is refused.
+- Changing only a file's time or mode isn't a change. But past the latest 64 files of a run, a moved file is known by its number on the disk, its size and its time. So `touch` then loses it, and a `cp -p` copy that's given the removed original's number passes for it.
 - A save that fails after a swing or a change of setting is tried again after the next of either. The setting changes all the same. `save` with no name is an unknown command.
 - Saving writes the record afresh, so a loaded file loses its blank lines. The barges keep the order that they were dealt or read in, since their voyages are told in that order.
 - Every save of a loaded game, to any file, has its comments word for word and in order, without the spaces around them, even if they aren't UTF-8. Each stays after the record line that it followed, or at the top, and new swings come after them all. With `--round`, those that follow a dropped swing go too.

@@ -536,3 +536,31 @@ test "wherever the disk fails in a save just before or after a move, the next sa
   saver.keep_current("newer")
   expect held("b") == "newer"
 }
+
+test "a file that someone has changed to just what a failed save held is left alone" {
+  io.make_folders("saves")
+  var saver = saver_of("saves/a", "1")
+  io.rename("saves", "kept")
+  expect saver.keep_current("2") fails Refusal { reason: "no such file or folder", .. }
+
+  io.rename("kept", "saves")
+  io.save("saves/a", "2")
+  expect saver.keep_current("3") fails Refusal { reason: "it already exists", .. }
+  expect held("saves/a") == "2"
+}
+
+test "only the latest files are kept open, and an earlier one is still followed" {
+  var saver = saver_of_link()
+  for number in 0..max_open_files { saver.start_at("game {number}", "1") }
+  expect Fs.open_count() == max_open_files
+
+  move_with_link()
+  file_details.copy_with_times("b", "copied")
+  turn_link("l", "copied")
+  expect saver.start_at("l", "2") fails Refusal { reason: "it already exists", .. }
+
+  turn_link("l", "b")
+  saver.start_at("l", "2")
+  expect (held("b"), held("copied")) == ("2", "1")
+  expect Fs.open_count() == max_open_files
+}
