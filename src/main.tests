@@ -762,3 +762,41 @@ test "every way of saving keeps the comments, but for those after a dropped swin
     expect read_file("named") == annotated(opening("both", "easy") + swings + "F1 |\nB1 |\n", lines)
   })
 }
+
+test "a file is saved by any path to it, and its neighbor is left alone" with scenarios {
+  with_game(() => {
+    write_file("saves/notes", "Buy flowers.\n")
+    typed = "c2 -\nsave saves/../saves/a\nsave saves/notes\nc1 -\nquit\n"
+    expect said_of_saving(output("--play both --save saves/a", typed))
+      == ["Saving to saves/../saves/a.", "Can't save to saves/notes: it already exists."]
+    expect read_file("saves/a") == opening("both") + "C2 -\nC1 -\n"
+    expect read_file("saves/notes") == "Buy flowers.\n"
+    expect standings(succeed("--load saves/a", "quit\n")) == ["party 9, barges 8."]
+  })
+}
+
+test "an identical record in another folder isn't the loaded one, by any path" with scenarios {
+  with_game(() => {
+    record = opening("both") + "C2 -\n"
+    write_file("saves/a", record)
+    write_file("kept/a", record)
+    typed = "save kept/a\nsave kept/../saves/a\nc1 -\nsave saves/../kept/a\nquit\n"
+    expect said_of_saving(succeed("--load saves/a", typed)) == [
+      "Can't save to kept/a: it already exists.",
+      "Saving to kept/../saves/a.",
+      "Can't save to saves/../kept/a: it already exists.",
+    ]
+    expect standings(succeed("--load kept/a", "quit\n")) == ["party 9, barges 11."]
+    refusal = "wedding: Can't save to kept/../saves/a: it already exists.\n"
+    expect run_command("--load saves/a --round 2 --save kept/../saves/a")
+      == CommandResult { exit_code: 1, stderr: refusal }
+    expect read_file("saves/a") == record + "C1 -\n"
+    expect read_file("kept/a") == record
+  })
+}
+
+fn said_of_saving(printed: Str) -> List<Text> {
+  printed.lines()
+    .filter(line => line.starts_with("Saving") or line.starts_with("Can't save"))
+    .map(line => "{line}")
+}

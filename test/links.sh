@@ -134,3 +134,12 @@ for later in l other; do
   finish
   mv b.restored b
 done
+
+# A moved file that none of its old names leads to is left alone.
+mkdir saves
+start --town 7 --play both --save saves/a
+mv saves kept
+say 'c2 -' "Can't save to saves/a: no such file or folder."
+say 'save kept/a' "Can't save to kept/a: it already exists."
+finish
+cmp kept/a old

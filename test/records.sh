@@ -47,3 +47,9 @@ cmp late whole
 { cat wordy; tail -n +7 whole; } > expected
 "$PROGRAM" --load wordy --save wordy > transcript
 cmp wordy expected
+
+# There can be more saved files than a program may have open, and the first is still its own.
+mkdir many
+{ seq -f 'save many/%g' 300; echo 'save many/1'; } \
+  | (ulimit -n 256; "$PROGRAM" --town 7 --play both) > transcript
+test "$(grep -c '^Saving to' transcript)" = 301
