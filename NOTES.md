@@ -45,7 +45,7 @@
 - A refused line, `try`, `routes`, `hint`, `map`, `help`, `history` and `save` cost no turn, and don't change the computer's play.
 - `quit` or the end of input leaves the game with no winner, and exits with 0. Nothing is saved unless `save` or `--save` has named a file.
 - Any change that someone else makes to the file counts, even adding a comment or taking out the last swing. Each save then says that it already exists.
-- A file that this run may replace is known by where it really is, so it can be named by any path or link to it, whatever became of the link that it was saved by. If it's moved, it stays this run's own while its old path, or the name that it was last saved or loaded by, leads to that very file. A pipe or a device is never saved over. If the file in use is removed, the next swing or change of setting makes it again. That works through a link too, as does `save`, and the link is kept. A broken link that leads to no file of this run's is refused.
+- A file that this run may replace is known by where it really is, so it can be named by any path or link to it, whatever became of the link that it was saved by. If it's moved, its old path leading to it will do as well as its last name, but an earlier name won't. A pipe or a device is never saved over. If the file in use is removed, the next swing or change of setting makes it again. That works through a link too, as does `save`, and the link is kept. A broken link that leads to no file of this run's is refused.
 - Changing only a file's time or mode isn't a change. But past the latest 64 files of a run, a moved file is known by its number on the disk, its size and its time. So `touch` then loses it, and a `cp -p` copy that's given the removed original's number passes for it.
 - A save that fails after a swing or a change of setting is tried again after the next of either. The setting changes all the same. `save` with no name is an unknown command.
 - Saving writes the record afresh, so a loaded file loses its blank lines. The barges keep the order that they were dealt or read in, since their voyages are told in that order.

@@ -73,6 +73,13 @@ or loaded it without `--round`, and nobody has changed it since. If a save fails
 and play goes on, with the earlier file still in use. If the last save of a game fails, the program
 still exits with 0. A file of this run's that has been removed is made again, even through a link.
 
+**Moving the file.** A file stays this run's own while the name that it was last saved or loaded by
+still leads to that very file, and nobody has changed it. So saving goes on if a folder above `../a`
+is renamed, or if the file or its folder moves and the link to it follows. A link that's turned to a
+copy is refused, even an identical one. So is a moved file that none of its old names leads to any
+more, such as `kept/a` after `--save saves/a` and `mv saves kept`: save under a new name then. To
+tell them from copies, the game keeps its latest 64 files open, so quit before ejecting their disk.
+
 **Loading.** `--load` lists the swings so far and carries on, just as the unbroken game would have.
 A finished game shows its last map and verdict. Loading alone writes nothing. `--round N` keeps only
 the swings before round N, which the game must have reached while still in play. It keeps the
@@ -203,7 +210,8 @@ For every position and every allowed swing:
   commands.
 - That a record's text is written and read correctly, that its comments are kept, and that a refusal
   names the first bad line.
-- Which file a name or a link stands for, and that a removed file is made again.
+- Which file a name or a link stands for, that a moved file is still saved and a copy isn't, and
+  that a removed file is made again.
 - That a loaded game as a whole goes on as the unbroken one would, even after a change of sides.
 - That the file is saved after every swing and change of setting, and that a kill, a power cut or a
   failing disk leaves a whole record.
