@@ -5,40 +5,97 @@ import server/scenarios {
   CommandResult, becomes_true, read_file, run_command, start_command, write_file,
 }
 
-// The first six lines that a game in town 7 is saved with.
-fn opening(play: Str, level: Str = "normal") -> Text {
-  "town 7\nplay {play}\nlevel {level}\n"
-    + `bridges \/\/\/ /\\//\ -///|- /-|\/\`
-    + "\nguests 1,1 7,3 6,1 5,5\nbarges E1 B1 C1 D1\n"
-}
-
 fn with_game(scene: fn()) { scenarios.run(main, autostart: false, scene) }
 
-fn output(options: Str, input: Str = "") -> Text { succeed("--town 7 {options}", input) }
-
-fn succeed(options: Str, input: Str = "") -> Text {
+// What a run prints. It has to exit with 0, and say nothing on standard error.
+fn output_of(options: Str, input: Str = "") -> Text {
   run = run_command(options, input: input)
   expect run.exit_code == 0 and run.stderr == ""
   run.stdout
 }
 
-// What's said from the first prompt on, without maps, standings and other indented lines.
-fn dialogue(options: Str, input: Str) -> List<Text> {
-  printed = output(options, input)
+// Expects the program to refuse the record in the file "game", and to print and save nothing.
+fn expect_refused(options: Str, reason: Str) {
+  expect run_command("--load game --save copy {options}")
+    == CommandResult { exit_code: 1, stderr: "wedding: Can't load game: {reason}\n" }
+  expect read_file("copy") is none
+}
+
+// A record's first six lines. Unless they're given, the places are the ones that town 7 is dealt.
+fn opening(
+  play: Str,
+  level: Str = "normal",
+  town: Int = 7,
+  bridges: Str = `\/\/\/ /\\//\ -///|- /-|\/\`,
+  guests: Str = "1,1 7,3 6,1 5,5",
+  barges: Str = "E1 B1 C1 D1",
+) -> Text {
+  "town {town}\nplay {play}\nlevel {level}\nbridges {bridges}\nguests {guests}\nbarges {barges}\n"
+}
+
+// Town 7's barges as a person would list them, which isn't the order that they're dealt in.
+const west_to_east = "B1 C1 D1 E1"
+
+// The swings with which the computer plays itself to a draw in town 7, at the normal level.
+fn drawn_game() -> Text {
+  rows = [
+    `C4 \, C2 -, E3 \, C1 -, C2 \, C3 |, C1 \, B1 -, C3 \, B2 -`,
+    `B4 /, B3 |, B2 /, B4 -, B3 \, C4 -, C3 -, D2 |, D3 -, D1 -`,
+    `D2 /, C3 \, F3 /, E3 |, C3 |, E4 |, E3 \, C3 \, E4 /, E2 -`,
+    `C3 |, E1 -, C3 /, E3 |, E1 /, E4 -, E3 \, D2 -, D3 \, E3 |`,
+  ]
+  rows.join(", ").replace(", ", "\n") + "\n"
+}
+
+// The record with a comment at the top, and two after each of its first lines.
+fn annotated(record: Str, lines: Int) -> Text {
+  var text = "# Top\n"
+  for at, line in record.lines() {
+    text.add(if at < lines { "{line}\n# After line {at + 1}\n#\n" } else { "{line}\n" })
+  }
+
+  text
+}
+
+// What's printed after the title and the legend, without the maps.
+fn story(printed: Str) -> List<Text> {
+  printed.lines()[4..].filter(line => not is_part_of_map(line)).map(line => "{line}")
+}
+
+// Words are indented by two spaces or none, and a map's lines never are.
+fn is_part_of_map(line: Str) -> Bool {
+  line.is_empty() or (line.size - line.trim_start().size) is not 0 | 2
+}
+
+fn is_about_saving(line: Str) -> Bool {
+  line.starts_with("Saving") or line.starts_with("Can't save")
+}
+
+// The numbers of each standing that's printed under a map.
+fn standings(printed: Str) -> List<Text> {
+  printed.lines()
+    .filter_map(line => line.strip_prefix("Swings still needed: "))
+    .map(rest => "{rest}")
+}
+
+// All that a loaded game prints once it has listed its swings.
+fn after_history(printed: Str) -> Text {
   lines = printed.lines()
-    .filter(line => not (line.is_empty() or line.starts_with(" ") or line.starts_with("Swings")))
-  first = lines.find_where(line => line.starts_with("Round")) else panic("there was no prompt")
-  lines[first..].map(line => "{line}")
+  last = lines.find_last_where(line => line.starts_with("  Round")) else panic("no history")
+  lines[last + 1..].join("\n") + "\n"
 }
 
 test "two people take turns, and neither may undo the other's swing" with scenarios {
   with_game(() => {
-    expect dialogue("--play both", "d1 left\nd1 right\nz9\nb1 |\r\nquit\nc1 l\n") == [
+    typed = "d1 left\nd1 right\nz9\nb1 |\r\nquit\nc1 l\n"
+    expect story(output_of("--town 7 --play both", typed)) == [
+      "Swings still needed: party 8, barges 13.",
       "Round 1 of 20. Your swing, Best Man?",
       "The Best Man swings D1 to | (opening a channel).",
       "The Bride steps onto A1.",
       "The Groom steps onto F2.",
       "The Piper steps onto D4.",
+      "Swings still needed: party 8, barges 12.",
       "Round 1 of 20. Your swing, Harbormaster?",
       "D1 was just swung, and is locked for this turn.",
       "Round 1 of 20. Your swing, Harbormaster?",
@@ -47,6 +104,7 @@ test "two people take turns, and neither may undo the other's swing" with scenar
       "The Harbormaster swings B1 to | (opening a channel).",
       "A barge sails through B1 as far as B2.",
       "A barge sails through D1 as far as D2.",
+      "Swings still needed: party 8, barges 11.",
       "Round 2 of 20. Your swing, Best Man?",
       "The wedding is postponed. Goodbye!",
     ]
@@ -55,12 +113,12 @@ test "two people take turns, and neither may undo the other's swing" with scenar
 
 test "the computer takes the side that you don't" with scenarios {
   with_game(() => {
-    as_party = dialogue("", "f1 l\n")
-    expect as_party[0] == "Round 1 of 20. Your swing, Best Man?"
+    as_party = story(output_of("--town 7", "f1 l\n"))
+    expect as_party[1] == "Round 1 of 20. Your swing, Best Man?"
     expect as_party.count(line => line.starts_with("The Harbormaster swings")) == 1
     expect as_party.has("Round 2 of 20. Your swing, Best Man?")
 
-    as_barges = output("--play barges")
+    as_barges = output_of("--town 7 --play barges")
     expect as_barges.count("The Best Man swings") == 1
     expect as_barges.ends_with("Your swing, Harbormaster?\nThe wedding is postponed. Goodbye!\n")
   })
@@ -69,8 +127,8 @@ test "the computer takes the side that you don't" with scenarios {
 test "looking around costs no turn, and doesn't change the computer's reply" with scenarios {
   with_game(() => {
     prompt = "Round 1 of 20. Your swing, Best Man?\n"
-    curious = output("--level easy", "help\nroutes\nmap\nhint\ntry f1 r\na4 -\n")
-    plain = output("--level easy", "a4 -\n")
+    curious = output_of("--town 7 --level easy", "help\nroutes\nmap\nhint\ntry f1 r\na4 -\n")
+    plain = output_of("--town 7 --level easy", "a4 -\n")
     [opening, help, routes, map, hint, preview, rest] =
       curious.split_text(prompt).list() else panic("expected a prompt for each command")
 
@@ -85,7 +143,8 @@ test "looking around costs no turn, and doesn't change the computer's reply" wit
 
 test "history lists each swing, with the standing after it" with scenarios {
   with_game(() => {
-    printed = output("--play both", "history\nc2 left\ntry a1 l\nc2 left\nc1 -\nhistory\n")
+    printed =
+      output_of("--town 7 --play both", "history\nc2 left\ntry a1 l\nc2 left\nc1 -\nhistory\n")
     expect printed.contains("Best Man?\n  No swings yet.\nRound 1 of 20. Your swing, Best Man?\n")
     expect printed.lines().last_items(5) == [
       "Round 2 of 20. Your swing, Best Man?",
@@ -99,7 +158,7 @@ test "history lists each swing, with the standing after it" with scenarios {
 
 test "the bell ends the game after forty swings, however many more are typed" with scenarios {
   with_game(() => {
-    lines = dialogue("--play both", "b1 l\nf1 l\n".repeat(30))
+    lines = story(output_of("--town 7 --play both", "b1 l\nf1 l\n".repeat(30)))
     expect lines.count(line => line.contains(" swings ")) == 40
     expect lines[lines.size - 1].starts_with("DONG!")
   })
@@ -107,18 +166,18 @@ test "the bell ends the game after forty swings, however many more are typed" wi
 
 test "the computer plays itself to the end, the same way each time" with scenarios {
   with_game(() => {
-    watched = output("--play neither")
+    watched = output_of("--town 7 --play neither")
     expect watched.ends_with("It's a draw.\n") and not watched.contains("Your swing")
-    expect watched == output("--play neither")
+    expect watched == output_of("--town 7 --play neither")
   })
 }
 
 test "each level plays a game of its own, and the usual level is normal" with scenarios {
   set_time_limit(120s)
   with_game(() => {
-    games = Level.all.map(level => output("--play neither --level {level.name}"))
+    games = Level.all.map(level => output_of("--town 7 --play neither --level {level.name}"))
     expect Set.of(games).size == 3
-    expect output("--play neither") == games[Int(Level.normal)]
+    expect output_of("--town 7 --play neither") == games[Int(Level.normal)]
   })
 }
 
@@ -142,7 +201,8 @@ test "save keeps a file current, and a refused name leaves it in use" with scena
   with_game(() => {
     write_file("Notes.txt", "Buy flowers.\n")
     typed = "save Notes.txt\nc2 left\nsave My Game.txt\nsave Notes.txt\nc1 -\nquit\n"
-    expect dialogue("--play both", typed) == [
+    expect story(output_of("--town 7 --play both", typed)) == [
+      "Swings still needed: party 8, barges 13.",
       "Round 1 of 20. Your swing, Best Man?",
       "Can't save to Notes.txt: it already exists.",
       "Round 1 of 20. Your swing, Best Man?",
@@ -150,6 +210,7 @@ test "save keeps a file current, and a refused name leaves it in use" with scena
       "The Bride steps onto A1.",
       "The Groom steps onto F2.",
       "The Piper steps onto D4.",
+      "Swings still needed: party 9, barges 11.",
       "Round 1 of 20. Your swing, Harbormaster?",
       "Saving to My Game.txt.",
       "Round 1 of 20. Your swing, Harbormaster?",
@@ -157,6 +218,7 @@ test "save keeps a file current, and a refused name leaves it in use" with scena
       "Round 1 of 20. Your swing, Harbormaster?",
       "The Harbormaster swings C1 to - (opening a channel).",
       "A barge sails through C1 as far as C3.",
+      "Swings still needed: party 9, barges 8.",
       "Round 2 of 20. Your swing, Best Man?",
       "The wedding is postponed. Goodbye!",
     ]
@@ -167,20 +229,21 @@ test "save keeps a file current, and a refused name leaves it in use" with scena
 
 test "saving costs no turn, and keeps the computer's reply without changing it" with scenarios {
   with_game(() => {
-    saved = output("--level easy", "save game\nc4 \\\n")
+    saved = output_of("--town 7 --level easy", "save game\nc4 \\\n")
     asked_again = "Saving to game.\nRound 1 of 20. Your swing, Best Man?\n"
-    expect saved.replace(asked_again, "") == output("--level easy", "c4 \\\n")
+    expect saved.replace(asked_again, "") == output_of("--town 7 --level easy", "c4 \\\n")
     expect read_file("game") == opening("party", "easy") + "C4 \\\nE4 -\n"
   })
 }
 
 test "--save is silent, and keeps everything from the opening to the last swing" with scenarios {
   with_game(() => {
-    expect output("--save unplayed") == output("")
+    expect output_of("--town 7 --save unplayed") == output_of("--town 7")
     expect read_file("unplayed") == opening("party")
 
     typed = "b1 l\nf1 l\n".repeat(20)
-    expect output("--play both --save whole", typed) == output("--play both", typed)
+    expect output_of("--town 7 --play both --save whole", typed)
+      == output_of("--town 7 --play both", typed)
     expect read_file("whole")
       == opening("both") + "B1 |\nF1 |\nB1 \\\nF1 \\\nB1 -\nF1 -\nB1 /\nF1 /\n".repeat(5)
   })
@@ -233,22 +296,10 @@ test "of two games that start saving to one name at once, only one gets it" with
   })
 }
 
-// The ticket's opening for town 7, which lists the barges from west to east.
-fn handwritten(play: Str, level: Str, swings: Str) -> Text {
-  opening(play, level).replace("E1 B1 C1 D1", "B1 C1 D1 E1") + swings
-}
-
-// What's printed after the title and the legend, without the maps.
-fn story(printed: Str) -> List<Text> {
-  printed.lines()[4..]
-    .filter(line => line.starts_with("  Round") or not (line.is_empty() or line.starts_with(" ")))
-    .map(line => "{line}")
-}
-
 test "a loaded game shows its history, keeps its locks, and can be saved over" with scenarios {
   with_game(() => {
-    unbroken = output("--play both --save 'My Game.txt'", "c2 -\nc1 -\n")
-    loaded = succeed("--load 'My Game.txt' --save 'My Game.txt'", "c1 right\nc2 \\\nc2 /\nquit\n")
+    unbroken = output_of("--town 7 --play both --save 'My Game.txt'", "c2 -\nc1 -\n")
+    loaded = output_of("--load 'My Game.txt' --save 'My Game.txt'", "c1 right\nc2 \\\nc2 /\nquit\n")
     expect loaded.lines()[..4] == unbroken.lines()[..4]
     expect story(loaded) == [
       "  Round 1, Best Man: C2 - (party 9, barges 11)",
@@ -274,45 +325,40 @@ test "a loaded game shows its history, keeps its locks, and can be saved over" w
 test "loading alone writes nothing, and save then writes the settings in force" with scenarios {
   with_game(() => {
     write_file("game", "# Mine\n" + opening("party"))
-    expect succeed("--load game --play both", "c2 -\n").contains("rules.\n  No swings yet.\n")
+    expect output_of("--load game --play both", "c2 -\n").contains("rules.\n  No swings yet.\n")
     expect read_file("game") == "# Mine\n" + opening("party")
 
-    _ = succeed("--load game --play both --level easy", "c2 -\nsave ./game\n")
+    _ = output_of("--load game --play both --level easy", "c2 -\nsave ./game\n")
     expect read_file("game") == "# Mine\n" + opening("both", "easy") + "C2 -\n"
   })
 }
 
 test "the computer's replies carry on as they would have" with scenarios {
   with_game(() => {
-    write_file("game", handwritten("party", "easy", "C4 \\\nE4 -\nB4 /\n"))
+    write_file("game", opening("party", "easy", barges: west_to_east) + "C4 \\\nE4 -\nB4 /\n")
     later = "F3 /\nE3 \\\nA3 /\n"
-    loaded = succeed("--load game", later)
+    loaded = output_of("--load game", later)
     expect story(loaded).filter(line => line.starts_with("The Harbormaster")) == [
       "The Harbormaster swings E2 to | (opening a channel).",
       "The Harbormaster swings C1 to | (opening a channel).",
       "The Harbormaster swings C4 to | (opening a channel).",
       "The Harbormaster swings D2 to - (opening a channel).",
     ]
-    expect output("--level easy", "C4 \\\nB4 /\n{later}").ends_with(after_history(loaded))
+    expect output_of("--town 7 --level easy", "C4 \\\nB4 /\n{later}")
+      .ends_with(after_history(loaded))
   })
-}
-
-fn after_history(printed: Str) -> Text {
-  lines = printed.lines()
-  last = lines.find_last_where(line => line.starts_with("  Round")) else panic("no history")
-  lines[last + 1..].join("\n") + "\n"
 }
 
 test "a game goes on the same from any swing, with the settings that override its record"
     with scenarios {
   set_time_limit(120s)
   with_game(() => {
-    unbroken = output("--play neither --level easy --save whole")
+    unbroken = output_of("--town 7 --play neither --level easy --save whole")
     whole = read_file("whole") else panic("the game wasn't saved")
     swings = whole.lines()[6..]
     for kept in [1, 2, 9, swings.size - 1] {
       write_file("part", opening("both", "hard") + swings[..kept].join("\n"))
-      loaded = succeed("--load part --play neither --level easy --save part")
+      loaded = output_of("--load part --play neither --level easy --save part")
       expect unbroken.ends_with(after_history(loaded))
       expect read_file("part") == whole
     }
@@ -337,7 +383,7 @@ test "a puzzle's opening counts, whatever its town would deal" with scenarios {
         F4 left
         """,
     )
-    expect story(succeed("--load puzzle.txt --play barges")) == [
+    expect story(output_of("--load puzzle.txt --play barges")) == [
       "  Round 1, Best Man: C2 - (party 1, barges 5)",
       "  Round 1, Harbormaster: F4 | (party 1, barges 4)",
       `The Best Man swings C2 to \ (making a street).`,
@@ -349,28 +395,17 @@ test "a puzzle's opening counts, whatever its town would deal" with scenarios {
   })
 }
 
-// How the computer played itself in town 7, before games could be saved.
-fn drawn_game() -> Text {
-  rows = [
-    `C4 \, C2 -, E3 \, C1 -, C2 \, C3 |, C1 \, B1 -, C3 \, B2 -`,
-    `B4 /, B3 |, B2 /, B4 -, B3 \, C4 -, C3 -, D2 |, D3 -, D1 -`,
-    `D2 /, C3 \, F3 /, E3 |, C3 |, E4 |, E3 \, C3 \, E4 /, E2 -`,
-    `C3 |, E1 -, C3 /, E3 |, E1 /, E4 -, E3 \, D2 -, D3 \, E3 |`,
-  ]
-  rows.join(", ").replace(", ", "\n") + "\n"
-}
-
 test "a town's number gives the game that it always has" with scenarios {
   with_game(() => {
-    _ = output("--play neither --save game")
+    _ = output_of("--town 7 --play neither --save game")
     expect read_file("game") == opening("neither") + drawn_game()
   })
 }
 
 test "a finished game shows its history, its last map and its verdict" with scenarios {
   with_game(() => {
-    write_file("game", handwritten("neither", "normal", drawn_game()))
-    loaded = succeed("--load game")
+    write_file("game", opening("neither", barges: west_to_east) + drawn_game())
+    loaded = output_of("--load game")
     expect story(loaded)[38..] == [
       `  Round 20, Best Man: D3 \ (party 1, barges 2)`,
       "  Round 20, Harbormaster: E3 | (party 1, barges 1)",
@@ -378,20 +413,14 @@ test "a finished game shows its history, its last map and its verdict" with scen
       "DONG! The bell rings with both sides level. It's a draw.",
     ]
     expect loaded.count("THE SEA") == 1
-    expect output("--play neither").ends_with(after_history(loaded))
+    expect output_of("--town 7 --play neither").ends_with(after_history(loaded))
   })
-}
-
-fn expect_refused(options: Str, reason: Str) {
-  expect run_command("--load game --save copy {options}")
-    == CommandResult { exit_code: 1, stderr: "wedding: Can't load game: {reason}\n" }
-  expect read_file("copy") is none
 }
 
 test "a missing or bad record stops the program before it prints or saves anything" with scenarios {
   with_game(() => {
     expect_refused("", "no such file or folder.")
-    write_file("game", opening("both").replace("E1 B1 C1 D1", "sea sea sea sea"))
+    write_file("game", opening("both", barges: "sea sea sea sea"))
     expect_refused("", "line 6: The barges are already at sea.")
   })
 }
@@ -401,7 +430,7 @@ test "of two games that save over one loaded file, the second leaves it alone" w
     write_file("game", opening("both"))
     slower = start_command("--load game --save game")
     expect becomes_true(1s, () => slower.stdout().ends_with("Best Man?\n"))
-    _ = succeed("--load game --save game", "c2 -\n")
+    _ = output_of("--load game --save game", "c2 -\n")
 
     slower.type_text("d1 |\nquit\n")
     expect slower.wait_for_exit(1s) == 0
@@ -415,7 +444,7 @@ test "--round goes back, and the file that it came from can't be saved over" wit
     whole = opening("both") + "C2 -\nC1 -\nC2 /\n"
     write_file("My Game.txt", whole)
     typed = "save My Game.txt\nhistory\nsave retry\nquit\n"
-    expect story(succeed("--load 'My Game.txt' --round 2", typed)) == [
+    expect story(output_of("--load 'My Game.txt' --round 2", typed)) == [
       "  Round 1, Best Man: C2 - (party 9, barges 11)",
       "  Round 1, Harbormaster: C1 - (party 9, barges 8)",
       "Swings still needed: party 9, barges 8.",
@@ -439,20 +468,20 @@ test "the computer plays the same game again from an earlier round" with scenari
   with_game(() => {
     whole = opening("neither") + drawn_game()
     write_file("game", whole)
-    _ = succeed("--load game --round {each(1, 12, 20)} --save again")
+    _ = output_of("--load game --round {each(1, 12, 20)} --save again")
     expect read_file("again") == whole
   })
 }
 
 test "--round needs a round that was reached, in a record that's good to the end" with scenarios {
   with_game(() => {
-    write_file("game", handwritten("both", "normal", "C2 -\nC1 -\n"))
+    write_file("game", opening("both", barges: west_to_east) + "C2 -\nC1 -\n")
     for round in [0, 3] {
       expect_refused("--round {round}", "the game didn't reach round {round}.")
     }
 
     swings = "C2 -\nC1 -\n# The Best Man thinks again.\nC2 \\\n"
-    write_file("game", handwritten("both", "normal", swings))
+    write_file("game", opening("both", barges: west_to_east) + swings)
     expect_refused(
       "--round 1",
       "line 10: You can't take back your last swing, but C2 can swing on.",
@@ -462,7 +491,7 @@ test "--round needs a round that was reached, in a record that's good to the end
 
 test "the level can be changed again and again, and the last one counts" with scenarios {
   with_game(() => {
-    printed = output("", "c2 -\nlevel hard\n  LEVEL   Easy \na4 left\nf4 right\nquit\n")
+    printed = output_of("--town 7", "c2 -\nlevel hard\n  LEVEL   Easy \na4 left\nf4 right\nquit\n")
     expect story(printed)[8..] == [
       "Swings still needed: party 9, barges 8.",
       "Round 2 of 20. Your swing, Best Man?",
@@ -522,7 +551,8 @@ test "a record can't change a setting among its swings" with scenarios {
 
 test "a friend sits down, the locks stay, and the saved game has both sides" with scenarios {
   with_game(() => {
-    printed = output("--save game.txt", "c2 -\nplay both\nc1 left\nc2 right\nhistory\nquit\n")
+    printed =
+      output_of("--town 7 --save game.txt", "c2 -\nplay both\nc1 left\nc2 right\nhistory\nquit\n")
     expect story(printed)[9..] == [
       "Round 2 of 20. Your swing, Best Man?",
       "You now play both sides.",
@@ -539,7 +569,7 @@ test "a friend sits down, the locks stay, and the saved game has both sides" wit
     expect printed.count("THE SEA") == 2
     expect read_file("game.txt") == opening("both") + "C2 -\nC1 -\n"
 
-    expect story(succeed("--load game.txt", "a4 left\nf4 right\nquit\n")).last_items(5) == [
+    expect story(output_of("--load game.txt", "a4 left\nf4 right\nquit\n")).last_items(5) == [
       "Round 2 of 20. Your swing, Harbormaster?",
       "The Harbormaster swings F4 to | (opening a channel).",
       "Swings still needed: party 9, barges 7.",
@@ -551,7 +581,8 @@ test "a friend sits down, the locks stay, and the saved game has both sides" wit
 
 test "when you give up the side whose turn it is, the computer swings at once" with scenarios {
   with_game(() => {
-    expect dialogue("", "play party\nPlay  BARGES\nc1 -\nquit\n") == [
+    expect story(output_of("--town 7", "play party\nPlay  BARGES\nc1 -\nquit\n")) == [
+      "Swings still needed: party 8, barges 13.",
       "Round 1 of 20. Your swing, Best Man?",
       "You now play the Best Man.",
       "Round 1 of 20. Your swing, Best Man?",
@@ -560,6 +591,7 @@ test "when you give up the side whose turn it is, the computer swings at once" w
       "The Bride steps onto A1.",
       "The Groom steps onto F2.",
       "The Piper steps onto D4.",
+      "Swings still needed: party 8, barges 14.",
       "Round 1 of 20. Your swing, Harbormaster?",
       "The Harbormaster swings C1 to - (opening a channel).",
       "A barge sails through C1 as far as C2.",
@@ -567,6 +599,7 @@ test "when you give up the side whose turn it is, the computer swings at once" w
       "The Bride steps off A1 to the southeast.",
       "The Groom steps off F2 to the northwest.",
       "The Piper steps off D4 to the northwest.",
+      "Swings still needed: party 8, barges 14.",
       "Round 2 of 20. Your swing, Harbormaster?",
       "The wedding is postponed. Goodbye!",
     ]
@@ -575,14 +608,12 @@ test "when you give up the side whose turn it is, the computer swings at once" w
 
 test "the computer can be left to finish a puzzle, with a map each round" with scenarios {
   with_game(() => {
-    puzzle = opening("party", "easy")
-      .replace("town 7", "town 3")
-      .replace("1,1 7,3 6,1 5,5", "4,3 3,4 4,3 5,1")
-      .replace("E1 B1 C1 D1", "sea sea A2 F3")
+    puzzle = opening("party", "easy", town: 3, guests: "4,3 3,4 4,3 5,1", barges: "sea sea A2 F3")
     write_file("puzzle.txt", puzzle)
-    printed = succeed("--load puzzle.txt", "level hard\nplay neither\n")
+    printed = output_of("--load puzzle.txt", "level hard\nplay neither\n")
     expect printed.contains("Best Man?\nThe computer now plays both sides.\nThe Best Man swings")
     expect story(printed).filter(line => line.contains(" swings ")) == [
+      "  No swings yet.",
       "The Best Man swings A3 to / (making a street).",
       "The Harbormaster swings A2 to | (opening a channel).",
       "The Best Man swings E1 to | (opening a channel).",
@@ -603,8 +634,8 @@ test "a setting that isn't understood gets advice, and changes nothing" with sce
     advice = "Type play and then party, barges, both or neither.\n{prompt}".repeat(3)
       + "Type level and then easy, normal or hard.\n{prompt}".repeat(3)
     mistakes = "play\nplay groom\nplay both now\nlevel\nlevel 3\nlevel easy hard\n"
-    expect output("--save game", "{mistakes}c2 -\nquit\n")
-      == output("", "c2 -\nquit\n").replace(prompt, prompt + advice)
+    expect output_of("--town 7 --save game", "{mistakes}c2 -\nquit\n")
+      == output_of("--town 7", "c2 -\nquit\n").replace(prompt, prompt + advice)
     expect read_file("game") == opening("party") + "C2 -\nC1 -\n"
   })
 }
@@ -617,9 +648,9 @@ test "a game whose sides changed goes on the same once it's loaded" with scenari
       ("both", "c2 -\nc1 -\na4 l\nf4 r\nplay party\n", "a1 l\nf1 l\na3 l\nplay neither\n"),
       ("barges", "c1 -\na4 l\nplay both\nf4 r\nplay party\n", "a1 l\nf1 l\nplay neither\n"),
     )
-    unbroken = output("--play {sides} --level easy --save whole", earlier + later)
-    _ = output("--play {sides} --level easy --save part", earlier)
-    _ = succeed("--load part --save part", later)
+    unbroken = output_of("--town 7 --play {sides} --level easy --save whole", earlier + later)
+    _ = output_of("--town 7 --play {sides} --level easy --save part", earlier)
+    _ = output_of("--load part --save part", later)
     expect unbroken.contains("The computer now plays both sides.")
     expect read_file("part") == read_file("whole")
   })
@@ -630,7 +661,7 @@ test "a file that someone has put back to an earlier level is left alone" with s
     run = start_command("--town 7 --save game")
     run.type_text("level easy\n")
     expect becomes_true(1s, () => read_file("game") == opening("party", "easy"))
-    _ = succeed("--load game --save game", "level normal\n")
+    _ = output_of("--load game --save game", "level normal\n")
 
     run.type_text("play both\nquit\n")
     expect run.wait_for_exit(1s) == 0
@@ -639,18 +670,11 @@ test "a file that someone has put back to an earlier level is left alone" with s
   })
 }
 
-// The numbers of each standing that's printed under a map.
-fn standings(printed: Str) -> List<Text> {
-  printed.lines()
-    .filter_map(line => line.strip_prefix("Swings still needed: "))
-    .map(rest => "{rest}")
-}
-
 test "a guest's count doesn't rely on the locked bridge" with scenarios {
   set_time_limit(120s)
   with_game(() => {
     typed = "E3 /\nE2 |\nA3 |\nC3 |\nC4 \\\ntry A3 \\\nA3 \\\nroutes\nhistory\nquit\n"
-    printed = succeed("--town 91 --play both", typed)
+    printed = output_of("--town 91 --play both", typed)
     expect printed.contains("  Piper on A3: 5 swings\n")
     expect printed.contains("rides around with it.\n  Swings still needed: party 12, barges 11.\n")
     expect printed.contains("  Round 3, Harbormaster: A3 \\ (party 12, barges 11)\n")
@@ -658,16 +682,17 @@ test "a guest's count doesn't rely on the locked bridge" with scenarios {
   })
 }
 
-// A record in which only the Bride and one barge are still on their way.
-fn stragglers(bridges: Str, bride: Str, barge: Str, swings: Str = "") -> Text {
-  "town 1\nplay both\nlevel normal\nbridges {bridges}\n"
-    + "guests {bride} 4,3 4,3 4,3\nbarges {barge} sea sea sea\n{swings}"
-}
-
 test "nor on taking back the Best Man's last swing, whoever's turn it is" with scenarios {
   with_game(() => {
-    write_file("game", stragglers(`|/\/\| /\//// //|-\/ -|-//|`, "A2", "B1"))
-    printed = succeed("--load game", "B2 -\nroutes\nF4 /\nroutes\nquit\n")
+    puzzle = opening(
+      "both",
+      town: 1,
+      bridges: `|/\/\| /\//// //|-\/ -|-//|`,
+      guests: "A2 4,3 4,3 4,3",
+      barges: "B1 sea sea sea",
+    )
+    write_file("game", puzzle)
+    printed = output_of("--load game", "B2 -\nroutes\nF4 /\nroutes\nquit\n")
     expect printed.count("  Bride: 4 swings\n") == 2
     expect standings(printed) == ["party 2, barges 3.", "party 4, barges 2.", "party 4, barges 2."]
   })
@@ -676,8 +701,15 @@ test "nor on taking back the Best Man's last swing, whoever's turn it is" with s
 test "once the Best Man has no swing left, nothing is barred in a guest's count" with scenarios {
   with_game(() => {
     swings = "F1 r\nF4 r\n".repeat(18) + "F1 r\nA2 /\n"
-    write_file("game", stragglers(`|/\/\| |\//// //|-\/ -|-//|`, "A2", "B1", swings))
-    printed = succeed("--load game", "B2 -\nroutes\nquit\n")
+    puzzle = opening(
+      "both",
+      town: 1,
+      bridges: `|/\/\| |\//// //|-\/ -|-//|`,
+      guests: "A2 4,3 4,3 4,3",
+      barges: "B1 sea sea sea",
+    )
+    write_file("game", puzzle + swings)
+    printed = output_of("--load game", "B2 -\nroutes\nquit\n")
     expect printed.contains("  Bride: 3 swings\n")
     expect standings(printed) == ["party 2, barges 3.", "party 3, barges 2."]
   })
@@ -686,8 +718,15 @@ test "once the Best Man has no swing left, nothing is barred in a guest's count"
 test "a lock doesn't count at the bell" with scenarios {
   with_game(() => {
     swings = "F1 r\nF4 r\n".repeat(19) + "F1 r\n"
-    write_file("game", stragglers(`\//\/\ |/\-|\ |\|\/- //\/|/`, "A3", "A1", swings))
-    printed = succeed("--load game", "try A3 \\\nA3 \\\n")
+    puzzle = opening(
+      "both",
+      town: 1,
+      bridges: `\//\/\ |/\-|\ |\|\/- //\/|/`,
+      guests: "A3 4,3 4,3 4,3",
+      barges: "A1 sea sea sea",
+    )
+    write_file("game", puzzle + swings)
+    printed = output_of("--load game", "try A3 \\\nA3 \\\n")
     verdict = "DONG! The bell rings with the party ahead. The Best Man wins!\n"
     expect printed.contains("  Swings still needed: party 2, barges 3.\n  {verdict}")
     expect printed.ends_with("\nSwings still needed: party 2, barges 3.\n{verdict}")
@@ -697,7 +736,7 @@ test "a lock doesn't count at the bell" with scenarios {
 test "the computer plays on as it always has, while a lock raises the count" with scenarios {
   set_time_limit(120s)
   with_game(() => {
-    printed = succeed("--town 20 --play neither --save game")
+    printed = output_of("--town 20 --play neither --save game")
     rows = [
       `C3 /, E1 |, E2 \, E3 |, E4 \, C3 |, C4 /, B1 -, D2 |, B3 |, B2 /, D2 \, C3 /`,
       `B4 |, D2 |, C1 -, B3 \, D2 \, B4 \, D1 -, D2 -, E2 -, D2 /, B2 -, A1 |`,
@@ -714,7 +753,7 @@ test "a barge's count allows for its sailing before the way is clear" with scena
   set_time_limit(120s)
   with_game(() => {
     typed = "D1 |\nF3 |\ntry B1 -\nB1 -\nroutes\nF4 left\nhistory\nquit\n"
-    printed = succeed("--town 765 --play both", typed)
+    printed = output_of("--town 765 --play both", typed)
     expect printed.contains("  1 barge above B1: 3 swings\n")
     expect printed.contains("to the northeast.\n  Swings still needed: party 9, barges 8.\n")
     expect printed.contains("  Round 2, Best Man: B1 - (party 9, barges 8)\n")
@@ -726,26 +765,16 @@ test "saving over a puzzle keeps its comments, and adds new swings after them" w
   with_game(() => {
     title = "# Puzzle: Keep the barges in.\n"
     note = "# The Bride has FAR to go.\n"
-    plain = handwritten("both", "normal", "")
+    plain = opening("both", barges: west_to_east)
     write_file("p", title + plain.replace("guests", "  {note}guests") + "\nc2 left\n# Now what?\n")
-    _ = succeed("--load p --save p", "c1 -\nquit\n")
+    _ = output_of("--load p --save p", "c1 -\nquit\n")
     expect read_file("p")
       == title + plain.replace("guests", "{note}guests") + "C2 -\n# Now what?\nC1 -\n"
-    expect story(succeed("--load p", "quit\n"))[..2] == [
+    expect story(output_of("--load p", "quit\n"))[..2] == [
       "  Round 1, Best Man: C2 - (party 9, barges 11)",
       "  Round 1, Harbormaster: C1 - (party 9, barges 8)",
     ]
   })
-}
-
-// The record with a comment at the top, and two after each of its first lines.
-fn annotated(record: Str, lines: Int) -> Text {
-  var text = "# Top\n"
-  for at, line in record.lines() {
-    text.add(if at < lines { "{line}\n# After line {at + 1}\n#\n" } else { "{line}\n" })
-  }
-
-  text
 }
 
 test "every way of saving keeps the comments, but for those after a dropped swing" with scenarios {
@@ -755,7 +784,7 @@ test "every way of saving keeps the comments, but for those after a dropped swin
     (round, swings) =
       each(("", "C2 -\nC1 -\nC2 /\n"), ("--round 2", "C2 -\nC1 -\n"), ("--round 1", ""))
     typed = "F1 |\nsave named\nlevel easy\nB1 |\n"
-    _ = succeed("--load game {round} --level hard --save first", typed)
+    _ = output_of("--load game {round} --level hard --save first", typed)
 
     lines = 6 + swings.count("\n")
     expect read_file("first") == annotated(opening("both", "hard") + swings + "F1 |\n", lines)
@@ -767,11 +796,12 @@ test "a file is saved by any path to it, and its neighbor is left alone" with sc
   with_game(() => {
     write_file("saves/notes", "Buy flowers.\n")
     typed = "c2 -\nsave saves/../saves/a\nsave saves/notes\nc1 -\nquit\n"
-    expect said_of_saving(output("--play both --save saves/a", typed))
+    expect story(output_of("--town 7 --play both --save saves/a", typed))
+        .filter(line => is_about_saving(line))
       == ["Saving to saves/../saves/a.", "Can't save to saves/notes: it already exists."]
     expect read_file("saves/a") == opening("both") + "C2 -\nC1 -\n"
     expect read_file("saves/notes") == "Buy flowers.\n"
-    expect standings(succeed("--load saves/a", "quit\n")) == ["party 9, barges 8."]
+    expect standings(output_of("--load saves/a", "quit\n")) == ["party 9, barges 8."]
   })
 }
 
@@ -781,22 +811,16 @@ test "an identical record in another folder isn't the loaded one, by any path" w
     write_file("saves/a", record)
     write_file("kept/a", record)
     typed = "save kept/a\nsave kept/../saves/a\nc1 -\nsave saves/../kept/a\nquit\n"
-    expect said_of_saving(succeed("--load saves/a", typed)) == [
+    expect story(output_of("--load saves/a", typed)).filter(line => is_about_saving(line)) == [
       "Can't save to kept/a: it already exists.",
       "Saving to kept/../saves/a.",
       "Can't save to saves/../kept/a: it already exists.",
     ]
-    expect standings(succeed("--load kept/a", "quit\n")) == ["party 9, barges 11."]
+    expect standings(output_of("--load kept/a", "quit\n")) == ["party 9, barges 11."]
     refusal = "wedding: Can't save to kept/../saves/a: it already exists.\n"
     expect run_command("--load saves/a --round 2 --save kept/../saves/a")
       == CommandResult { exit_code: 1, stderr: refusal }
     expect read_file("saves/a") == record + "C1 -\n"
     expect read_file("kept/a") == record
   })
-}
-
-fn said_of_saving(printed: Str) -> List<Text> {
-  printed.lines()
-    .filter(line => line.starts_with("Saving") or line.starts_with("Can't save"))
-    .map(line => "{line}")
 }
