@@ -1,7 +1,7 @@
 // These tests, and those in end_to_end/, run the real main on a simulated machine. This file has
 // the helpers that they share, and the tests of the command line. A town is chosen by a trial game,
 // so a change to the rules or to the computer's play can change town 7.
-import server/scenarios { CommandResult, read_file, run_command }
+import server/scenarios { CommandResult, read_file, run_command, write_file }
 
 pub fn with_game(scene: fn()) { scenarios.run(main, autostart: false, scene) }
 
@@ -75,5 +75,18 @@ test "a wrong option is refused" with scenarios {
     ] {
       expect run_command(options).exit_code == 2
     }
+  })
+}
+
+test "a game that can't start prints nothing, and says why on standard error" with scenarios {
+  with_game(() => {
+    write_file("game.txt", opening("both", barges: west_to_east) + "C2 -\nC1 -\nC2 /\n")
+    (options, exit_code, reason) = each(
+      ("--load game.txt --round 3", 1, "Can't load game.txt: the game didn't reach round 3."),
+      ("--load missing.txt", 1, "Can't load missing.txt: no such file or folder."),
+      ("--town 7 --load game.txt", 2, "--town can't be used with --load"),
+    )
+    run = run_command(options)
+    expect run.exit_code == exit_code and run.stdout == "" and run.stderr.contains(reason)
   })
 }
