@@ -1,3 +1,4 @@
+// Saving on a fake disk, case by case. saving_model.tests tries random steps against a slow model.
 import file_details
 import system { FakeDisk }
 
@@ -5,13 +6,46 @@ with Fs, Disk, FileInfo, FileControl = FakeDisk.new()
 
 fn Saver.start_at(edit self, name: Str, record: Str) { @start(name, system.any_path(name), record) }
 
+pub fn held(name: Str) -> Text { io.read_text(system.any_path(name)) }
+
+// Makes a link, in place of whatever had its name.
+pub fn turn_link(link: Str, target: Str) {
+  io.remove(system.any_path(link))
+  file_details.make_symlink(system.any_path(target), system.any_path(link))
+}
+
 fn saver_of(name: Str, record: Str) -> Saver {
   var saver = Saver()
   saver.start_at(name, record)
   saver
 }
 
-fn held(name: Str) -> Text { io.read_text(system.any_path(name)) }
+// Loads the file a by the link l.
+fn saver_of_link() -> Saver {
+  io.save("a", "1")
+  turn_link("l", "a")
+  var saver = Saver()
+  saver.adopt("l", "1")
+  saver
+}
+
+// Saves to a, then twice through a link to it, which is then removed.
+fn saver_of_lost_link() -> Saver {
+  var saver = saver_of("a", "old")
+  file_details.make_symlink("a", "l")
+  saver.start_at("l", "old")
+  saver.keep_current("new")
+  io.remove("l")
+  saver
+}
+
+// Moves the file a to b, and turns the link l to it.
+fn move_with_link() {
+  io.rename("a", "b")
+  turn_link("l", "b")
+}
+
+// Naming files
 
 test "the file named last is kept current, and an earlier one can be named again" {
   var saver = Saver()
@@ -30,7 +64,7 @@ test "the file named last is kept current, and an earlier one can be named again
   expect (held("a"), held("b")) == ("4", "3")
 }
 
-test "whatever else has the name is left alone, and the earlier file stays in use" {
+test "a name that something else has is refused, and the earlier file stays in use" {
   var saver = saver_of("game", "1")
   io.save("notes", "Buy flowers.")
   io.save("twin", "1")
@@ -47,6 +81,17 @@ test "whatever else has the name is left alone, and the earlier file stays in us
   expect not io.exists("nowhere")
 }
 
+test "an earlier file that's out of reach doesn't stop a later one" {
+  io.make_folders("stick")
+  var saver = saver_of("stick/game", "1")
+  saver.start_at("game", "1")
+  Fs.denied = ["stick", "stick/game"]
+  saver.keep_current("2")
+  expect held("game") == "2"
+}
+
+// Files that someone else changes
+
 test "a file that someone else has replaced is left alone, and one that's gone is made again" {
   var saver = saver_of("game", "1")
   io.save("game", "Buy flowers.")
@@ -59,7 +104,7 @@ test "a file that someone else has replaced is left alone, and one that's gone i
   expect held("game") == "3"
 }
 
-test "so is one that they've changed to something that this run saved earlier" {
+test "a file that someone has changed to something that this run saved earlier is left alone" {
   var saver = saver_of("other", "0")
   saver.start_at("game", "1")
   saver.keep_current("2")
@@ -73,7 +118,7 @@ test "so is one that they've changed to something that this run saved earlier" {
   expect held("game") == earlier
 }
 
-test "so is one that they've changed to just what this run goes on to save" {
+test "a file that someone has changed to just what this run goes on to save is left alone" {
   var saver = saver_of("game", "1")
   io.save("game", "2")
   for record in ["2", "2", "3"] {
@@ -83,65 +128,24 @@ test "so is one that they've changed to just what this run goes on to save" {
   expect held("game") == "2"
 }
 
-test "any other failure has its own reason, and the next save tries again" {
-  var saver = saver_of("game", "1")
-  expect saver.start_at("no/game", "1") fails Refusal { reason: "no such file or folder", .. }
+test "a file that someone has changed to just what a failed save held is left alone" {
+  io.make_folders("saves")
+  var saver = saver_of("saves/a", "1")
+  io.rename("saves", "kept")
+  expect saver.keep_current("2") fails Refusal { reason: "no such file or folder", .. }
 
-  room = Fs.free_bytes
-  Fs.free_bytes = 0
-  expect saver.keep_current("2") fails Refusal { name: "game", reason: "the disk is full" }
-  expect held("game") == "1"
-
-  Fs.free_bytes = room
-  saver.keep_current("3")
-  expect held("game") == "3"
+  io.rename("kept", "saves")
+  io.save("saves/a", "2")
+  expect saver.keep_current("3") fails Refusal { reason: "it already exists", .. }
+  expect held("saves/a") == "2"
 }
 
-test "wherever the disk fails in a save, the file is whole, and is still this run's own" {
-  var saver = saver_of("game", "old")
-  Fs.failing_changes = [each(0..12)]
-  saver.keep_current("new") catch _ {}
-  expect held("game") is "old" | "new"
+// Links
 
-  Fs.failing_changes = []
-  saver.keep_current("newer")
-  expect held("game") == "newer"
-}
-
-test "that holds for a file that's named again, or made again" {
-  var saver = saver_of("game", "old")
-  is_named_again = each(true, false)
-  if not is_named_again { io.remove("game") }
-
-  Fs.failing_changes = [each(0..20)]
-  if is_named_again {
-    saver.start_at("game", "new") catch _ {}
-  } else {
-    saver.keep_current("new") catch _ {}
-  }
-
-  Fs.failing_changes = []
-  saver.keep_current("newer")
-  expect held("game") == "newer"
-}
-
-test "an earlier file that's out of reach doesn't stop a later one" {
-  io.make_folders("stick")
-  var saver = saver_of("stick/game", "1")
-  saver.start_at("game", "1")
-  Fs.denied = ["stick", "stick/game"]
-  saver.keep_current("2")
-  expect held("game") == "2"
-}
-
-// Saves to a, then twice through a link to it, which is then removed.
-fn saver_of_lost_link() -> Saver {
-  var saver = saver_of("a", "old")
-  file_details.make_symlink("a", "l")
-  saver.start_at("l", "old")
-  saver.keep_current("new")
-  io.remove("l")
-  saver
+test "an unchanged file is still this run's own once the link it was saved by is gone" {
+  var saver = saver_of_lost_link()
+  saver.start_at("a", "newer")
+  expect held("a") == "newer"
 }
 
 test "a file that someone has changed is left alone once the link it was saved by is gone" {
@@ -151,218 +155,6 @@ test "a file that someone has changed is left alone once the link it was saved b
   expect held("a") == "old"
 }
 
-test "if nobody has changed it, it's still this run's own" {
-  var saver = saver_of_lost_link()
-  saver.start_at("a", "newer")
-  expect held("a") == "newer"
-}
-
-// A slow model, which gives each file a number that's never used again. They're all in one folder,
-// called x or y. The name l is sometimes a link to another file, and d to the folder.
-type File = a | b | l
-type Folder = x | y | d
-type Version = Int where 0 <= it < 3
-
-data Name { folder: Folder, file: File }
-
-fn Name.text(self) -> Text { "{@folder.name}/{@file.name}" }
-
-fn Name.path(self) -> Path { system.any_path(@text()) }
-
-type Step =
-  | save(File, is_through_d: Bool, Version)
-  | swing(Version)
-  | write(File, Version)  // This step and the rest are someone else's.
-  | overwrite(File, Version)
-  | remove(File)
-  | link_l(is_to_a: Bool)
-  | toggle_d
-  | transfer(Transfer, is_to_a: Bool, does_l_follow: Bool)
-  | rename_folder(does_d_follow: Bool)
-
-type Transfer = move | duplicate | hard_link
-
-// What this run left, and where. The place is none once a later file has been saved there.
-data Saved { name: Name, place: Name?, number: Int, version: Version }
-
-type Model {
-  versions: List<Version> = [],  // what each file holds, by its number
-  on_disk: Map<File, Int> = Map(),
-  folder: Folder = :x,
-  l_leads_to: File? = none,
-  d_leads_to: Folder? = none,
-  saved: List<Saved> = [],
-  in_use: Name? = none,
-}
-
-fn Model.name_of(self, file: File) -> Name { Name { folder: @folder, file } }
-
-fn Model.file_at(self, name: File) -> File {
-  if name is :l { @l_leads_to else name } else { name }
-}
-
-fn Model.has_folder(self, name: Folder) -> Bool {
-  name == @folder or (name is :d and @d_leads_to == @folder)
-}
-
-fn Model.number_at(self, name: Name?) -> Int? {
-  given = try name
-  if @has_folder(given.folder) { @on_disk.get(@file_at(given.file)) } else { none }
-}
-
-fn Model.still_reaches(self, saved: Saved) -> Bool {
-  @number_at(saved.name) == saved.number or @number_at(saved.place) == saved.number
-}
-
-fn Model.put_new(edit self, file: File, version: Version) -> Int {
-  @on_disk[file] = @versions.size
-  @versions.push(version)
-  @versions.size - 1
-}
-
-// Returns whether the save is made. A file is this run's if it's unchanged, and either it's where
-// it was saved, or its last name or place still leads to that very file. A missing file is made by
-// its own name, or by a link if it was this run's.
-fn Model.save(edit self, name: Name, version: Version) -> Bool {
-  (file, number) = (@file_at(name.file), @number_at(name))
-  place = @name_of(file)
-  (own, others) = (
-    @saved.filter(saved => @is_own(saved, place)),
-    @saved.filter(saved => not @is_own(saved, place)),
-  )
-  is_free = if number is some(found) {
-    own.any(saved => saved.version == @versions[found])
-  } else {
-    file == name.file or not own.is_empty()
-  }
-
-  if not is_free or not @has_folder(name.folder) { return false }
-
-  latest = Saved { name, place, number: @put_new(file, version), version }
-  left = own.map(saved => if saved.place == place { Saved { ..saved, place: none } } else { saved })
-  @saved = others + left.filter(saved => @still_reaches(saved)) + [latest]
-  @in_use = name
-  true
-}
-
-fn Model.is_own(self, saved: Saved, place: Name) -> Bool {
-  saved.place == place or (@number_at(place) == saved.number and @still_reaches(saved))
-}
-
-fn Model.remove(edit self, name: File) {
-  io.remove(@name_of(name).path())
-  _ = @on_disk.swap_remove(name)
-  if name is :l { @l_leads_to = none }
-}
-
-fn Model.link_l(edit self, file: File) {
-  @remove(:l)
-  turn_link(@name_of(:l).text(), file.name)
-  @l_leads_to = file
-}
-
-fn Model.link_d(edit self) {
-  turn_link("d", @folder.name)
-  @d_leads_to = @folder
-}
-
-fn Model.transfer(edit self, how: Transfer, from: File, to: File) {
-  number = @on_disk.get(from) else return
-  (source, target) = (@name_of(from).path(), @name_of(to).path())
-  @remove(to)
-  match how {
-    :move => {
-      io.rename(source, target)
-      _ = @on_disk.swap_remove(from)
-      @on_disk[to] = number
-    }
-    :duplicate => {
-      file_details.copy_with_times(source, target)
-      _ = @put_new(to, @versions[number])
-    }
-    :hard_link => {
-      file_details.make_hard_link(source, target)
-      @on_disk[to] = number
-    }
-  }
-}
-
-fn succeeds_in(saving: fn() fails Refusal) -> Bool {
-  saving() catch _ { return false }
-  true
-}
-
-// Takes the step in the model, and for real.
-fn Model.take_step(edit self, step: Step, edit saver: Saver) {
-  match step {
-    :save(file, is_through_d, version) => {
-      name = if is_through_d { Name { folder: :d, file } } else { @name_of(file) }
-      expect succeeds_in(() => saver.start_at(name.text(), "{version}")) == @save(name, version)
-    }
-    :swing(version) => {
-      name = @in_use else return
-      expect succeeds_in(() => saver.keep_current("{version}")) == @save(name, version)
-    }
-    :write(file, version) => {
-      io.save(@name_of(file).path(), "{version}")
-      _ = @put_new(@file_at(file), version)
-    }
-    :overwrite(file, version) => {
-      number = @number_at(@name_of(file)) else return
-      io.open_to_write(@name_of(file).path()).write_at(0, "{version}")
-      @versions[number] = version
-    }
-    :remove(file) => @remove(file)
-    :link_l(is_to_a) => @link_l(if is_to_a { :a } else { :b })
-    :toggle_d => {
-      if @d_leads_to is none { return @link_d() }
-      io.remove("d")
-      @d_leads_to = none
-    }
-    :transfer(how, is_to_a, does_l_follow) => {
-      (from, to): (File, File) = if is_to_a { (:b, :a) } else { (:a, :b) }
-      @transfer(how, from, to)
-      if does_l_follow { @link_l(to) }
-    }
-    :rename_folder(does_d_follow) => {
-      renamed: Folder = if @folder is :x { :y } else { :x }
-      io.rename(system.any_path(@folder.name), system.any_path(renamed.name))
-      @folder = renamed
-      if does_d_follow { @link_d() }
-    }
-  }
-}
-
-fn check_steps(steps: [Step]) {
-  io.make_folders("x")
-  var saver = Saver(), model = Model {}
-  for step in steps {
-    model.take_step(step, edit saver)
-    for file in File.all {
-      name = model.name_of(file)
-      if model.number_at(name) is some(number) {
-        expect held(name.text()) == "{model.versions[number]}"
-      } else {
-        expect io.stat(name.path()) is none
-      }
-    }
-
-    expect (file_details.metadata(model.name_of(:l).path(), follow: false)?.kind == :link)
-      == (model.l_leads_to is not none)
-  }
-}
-
-test "whatever happens to files and links, a save replaces just what this run left there" (
-  steps: [Step; 24],
-) {
-  check_steps(steps)
-}
-
-test "that holds when the game starts out being saved through both links" (steps: [Step; 12]) {
-  opening: List<Step> = [:save(:a, false, 0), :link_l(true), :toggle_d, :save(:l, true, 0)]
-  check_steps(opening + steps)
-}
-
 test "a hard link to a file is saved as a file of its own, and both stay this run's" {
   var saver = saver_of("a", "1")
   file_details.make_hard_link("a", "twin")
@@ -370,35 +162,6 @@ test "a hard link to a file is saved as a file of its own, and both stay this ru
   expect (held("a"), held("twin")) == ("1", "2")
   saver.start_at("a", "3")
   expect (held("a"), held("twin")) == ("3", "2")
-}
-
-test "a file that's moved is followed by a link in its place, but a copy isn't" {
-  var saver = saver_of("a", "1")
-  io.rename("a", "moved")
-  file_details.make_symlink("moved", "a")
-  saver.keep_current("2")
-  expect held("moved") == "2"
-
-  io.remove("a")
-  io.save("a", "1")
-  expect saver.keep_current("3") fails Refusal { reason: "it already exists", .. }
-
-  saver.start_at("moved", "3")
-  io.copy_file("moved", "copied")
-  io.remove("moved")
-  file_details.make_symlink("copied", "moved")
-  expect saver.keep_current("4") fails Refusal { reason: "it already exists", .. }
-  expect (held("a"), held("copied")) == ("1", "3")
-}
-
-test "wherever the disk fails in making a file in place of a link, it's this run's own" {
-  var saver = saver_of_lost_link()
-  Fs.failing_changes = [each(0..20)]
-  saver.keep_current("newer") catch _ {}
-
-  Fs.failing_changes = []
-  saver.keep_current("newest")
-  expect (held("a"), held("l")) == ("new", "newest")
 }
 
 test "a removed file is made again through a link, which is kept" {
@@ -443,24 +206,7 @@ test "wherever the links to a removed file are, they make it again, and no other
   expect file_details.link_target("games/old/l") == target.bytes
 }
 
-fn turn_link(link: Str, target: Str) {
-  io.remove(system.any_path(link))
-  file_details.make_symlink(system.any_path(target), system.any_path(link))
-}
-
-// Loads the file a by the link l.
-fn saver_of_link() -> Saver {
-  io.save("a", "1")
-  turn_link("l", "a")
-  var saver = Saver()
-  saver.adopt("l", "1")
-  saver
-}
-
-fn move_with_link() {
-  io.rename("a", "b")
-  turn_link("l", "b")
-}
+// Moved files and copies
 
 test "a file that moves is still saved if its link follows, and the link is kept" {
   var saver = saver_of_link()
@@ -474,7 +220,7 @@ test "a file that moves is still saved if its link follows, and the link is kept
   expect not io.exists("a")
 }
 
-test "so is one whose folder moves, if the folder's link follows" {
+test "a file whose folder moves is still saved if the folder's link follows" {
   io.make_folders("saves")
   turn_link("d", "saves")
   var saver = saver_of("d/a", "1")
@@ -482,6 +228,25 @@ test "so is one whose folder moves, if the folder's link follows" {
   turn_link("d", "kept")
   saver.keep_current("2")
   expect held("kept/a") == "2" and file_details.link_target("d") == "kept".bytes
+}
+
+test "a file that's moved is followed by a link in its place, but a copy isn't" {
+  var saver = saver_of("a", "1")
+  io.rename("a", "moved")
+  file_details.make_symlink("moved", "a")
+  saver.keep_current("2")
+  expect held("moved") == "2"
+
+  io.remove("a")
+  io.save("a", "1")
+  expect saver.keep_current("3") fails Refusal { reason: "it already exists", .. }
+
+  saver.start_at("moved", "3")
+  io.copy_file("moved", "copied")
+  io.remove("moved")
+  file_details.make_symlink("copied", "moved")
+  expect saver.keep_current("4") fails Refusal { reason: "it already exists", .. }
+  expect (held("a"), held("copied")) == ("1", "3")
 }
 
 test "a moved file is left alone if it's changed, or a copy, or its name no longer leads to it" {
@@ -505,7 +270,7 @@ test "a moved file is left alone if it's changed, or a copy, or its name no long
   expect held("b") == theirs
 }
 
-test "so is a copy in its old place, once it has been saved in the new one" {
+test "a copy in a moved file's old place is left alone, once the file is saved in its new one" {
   var saver = saver_of_link()
   move_with_link()
   io.copy_file("b", "a")
@@ -523,32 +288,6 @@ test "a moved file stays this run's own, whatever else was saved in its old or i
   expect (held("a"), held("b")) == ("2", "3")
 }
 
-test "wherever the disk fails in a save just before or after a move, the next save catches up" {
-  var saver = saver_of_link()
-  saver.start_at("l", "old")
-  is_moved_first = each(true, false)
-  if is_moved_first { move_with_link() }
-  Fs.failing_changes = [each(0..12)]
-  saver.keep_current("new") catch _ {}
-
-  Fs.failing_changes = []
-  if not is_moved_first { move_with_link() }
-  saver.keep_current("newer")
-  expect held("b") == "newer"
-}
-
-test "a file that someone has changed to just what a failed save held is left alone" {
-  io.make_folders("saves")
-  var saver = saver_of("saves/a", "1")
-  io.rename("saves", "kept")
-  expect saver.keep_current("2") fails Refusal { reason: "no such file or folder", .. }
-
-  io.rename("kept", "saves")
-  io.save("saves/a", "2")
-  expect saver.keep_current("3") fails Refusal { reason: "it already exists", .. }
-  expect held("saves/a") == "2"
-}
-
 test "only the latest files are kept open, and an earlier one is still followed" {
   var saver = saver_of_link()
   for number in 0..max_open_files { saver.start_at("game {number}", "1") }
@@ -563,4 +302,72 @@ test "only the latest files are kept open, and an earlier one is still followed"
   saver.start_at("l", "2")
   expect (held("b"), held("copied")) == ("2", "1")
   expect Fs.open_count() == max_open_files
+}
+
+// A failing disk
+
+test "a missing folder or a full disk is given as the reason, and the next save tries again" {
+  var saver = saver_of("game", "1")
+  expect saver.start_at("no/game", "1") fails Refusal { reason: "no such file or folder", .. }
+
+  room = Fs.free_bytes
+  Fs.free_bytes = 0
+  expect saver.keep_current("2") fails Refusal { name: "game", reason: "the disk is full" }
+  expect held("game") == "1"
+
+  Fs.free_bytes = room
+  saver.keep_current("3")
+  expect held("game") == "3"
+}
+
+test "wherever the disk fails in a save, the file is whole, and is still this run's own" {
+  var saver = saver_of("game", "old")
+  Fs.failing_changes = [each(0..12)]
+  saver.keep_current("new") catch _ {}
+  expect held("game") is "old" | "new"
+
+  Fs.failing_changes = []
+  saver.keep_current("newer")
+  expect held("game") == "newer"
+}
+
+test "wherever the disk fails in naming a file again or making it again, it's this run's own" {
+  var saver = saver_of("game", "old")
+  is_named_again = each(true, false)
+  if not is_named_again { io.remove("game") }
+
+  Fs.failing_changes = [each(0..20)]
+  if is_named_again {
+    saver.start_at("game", "new") catch _ {}
+  } else {
+    saver.keep_current("new") catch _ {}
+  }
+
+  Fs.failing_changes = []
+  saver.keep_current("newer")
+  expect held("game") == "newer"
+}
+
+test "wherever the disk fails in making a file in place of a link, it's this run's own" {
+  var saver = saver_of_lost_link()
+  Fs.failing_changes = [each(0..20)]
+  saver.keep_current("newer") catch _ {}
+
+  Fs.failing_changes = []
+  saver.keep_current("newest")
+  expect (held("a"), held("l")) == ("new", "newest")
+}
+
+test "wherever the disk fails in a save just before or after a move, the next save catches up" {
+  var saver = saver_of_link()
+  saver.start_at("l", "old")
+  is_moved_first = each(true, false)
+  if is_moved_first { move_with_link() }
+  Fs.failing_changes = [each(0..12)]
+  saver.keep_current("new") catch _ {}
+
+  Fs.failing_changes = []
+  if not is_moved_first { move_with_link() }
+  saver.keep_current("newer")
+  expect held("b") == "newer"
 }
