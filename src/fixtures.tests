@@ -1,4 +1,5 @@
 // Short ways to write positions in tests.
+import random { Rng }
 import ./channels { Berth }
 import ./game { Game, Swing }
 import ./streets { Place }
@@ -24,6 +25,17 @@ pub fn spans(others: Heading, listed: Str = "") -> Spans {
   }
 
   made
+}
+
+// As in a dealt town, most bridges are streets, so that guests often have a way to go astray.
+pub fn random_spans(edit rng: Rng) -> Spans {
+  var layout = Spans.all(:rising)
+  for bridge in town.bridges {
+    street: Heading = if rng.chance(0.5) { :rising } else { :falling }
+    layout.set(bridge, if rng.chance(0.2) { street.turned(:right) } else { street })
+  }
+
+  layout
 }
 
 pub fn left(name: Str) -> Swing { Swing { bridge: bridge(name), spin: :left } }

@@ -1,5 +1,5 @@
 import random
-import ./fixtures { island, span, spans }
+import ./fixtures { island, random_spans, span, spans }
 
 test "a guest crosses a street in two steps" {
   street = spans(:upright, `C2\`)
@@ -131,12 +131,7 @@ const places: Set<Place> = Set.of(town.bridges.flat_map(bridge => {
 }))
 
 test "a route's count can be played out, a swing and a step each turn" {
-  // As in a dealt town, most bridges are streets, so that guests often have a way to go astray.
-  var rng = random.new(each(0..200)), layout = Spans.all(:rising)
-  for bridge in town.bridges {
-    street: Heading = if rng.chance(0.5) { :rising } else { :falling }
-    layout.set(bridge, if rng.chance(0.2) { street.turned(:right) } else { street })
-  }
-
+  var rng = random.new(each(0..200))
+  layout = random_spans(edit rng)
   for from in places { expect_count_is_playable(layout, from) }
 }
