@@ -11,7 +11,7 @@ test "a swing can be given by its spin or by its shape" {
   expect parse(each("F4 RIGHT", "f4r", "f4 -"), position()) == :swing(right("F4"))
 }
 
-test "the other commands" {
+test "try and the commands of one word are understood" {
   expect parse("try  a1 -", position()) == :preview(right("A1"))
   expect parse(" History", position()) == :history
   expect ["hint", "Routes", "map", "help", "?", "quit", "q"].map(word => parse(word, position()))
@@ -69,7 +69,7 @@ test "taking back your own swing is refused, and isn't suggested" {
     == `D3 lies | now. It can swing left to \`
 }
 
-test "anything else is unknown" {
+test "a line that names no command and no bridge is unknown" {
   expect parse(
     each("", "g1 l", "a5 l", "a0 l", "try", "undo", "aé", "🌉"),
     position(),

@@ -10,33 +10,33 @@ fn reply(now: Game, level: Level, seed: Int = 1) -> Game {
   now.after(choose(now, level, edit rng))
 }
 
-test "it brings the last guest home" {
+test "the computer brings the last guest home" {
   now = endgame(spans(:rising, "C2|"), span("C2"), above("A4"))
   expect reply(now, each(Level.all), each(1..9)).ending() == :reunited
 }
 
-test "it gets the last barge to sea" {
+test "the computer gets the last barge to sea" {
   now = dawdle(endgame(spans(:rising, "B3| B4-"), island(0, 0), above("A3")), 1)
   expect reply(now, each(Level.all), each(1..9)).ending() == :all_at_sea
 }
 
-test "it takes a win at the bell" {
+test "the computer takes a win at the bell" {
   now = dawdle(endgame(spans(:rising), island(2, 1), above("A3")), 39)
   expect now.leader() is none
   expect reply(now, each(Level.all), each(1..9)).ending() == :bell(:barges)
 }
 
-test "it leaves the locked bridge alone, even when that would win" {
+test "the computer leaves the locked bridge alone, even when that would win" {
   now = endgame(spans(:rising, "A4|"), island(0, 0), above("A4")).after(right("A4"))
   expect reply(now, each(Level.all)).barges[0] == above("A4")
 }
 
-test "it swings the bride away from the church door" {
+test "the computer swings the bride away from the church door" {
   now = dawdle(endgame(spans(:rising, `C2\`), island(2, 1), above("A1")), 1)
   expect reply(now, each(:normal, :hard)).is_locked(fixtures.bridge("C2"))
 }
 
-test "it shuts a channel that the last barge is about to run" {
+test "the computer shuts a channel that the last barge is about to run" {
   now = endgame(spans(:rising, "A2| A3| A4|"), island(2, 1), above("A1"))
   blocked = reply(now, each(:normal, :hard))
   expect not allowed_swings(blocked).any(swing => wins_at_once(blocked, swing))
@@ -83,7 +83,7 @@ fn best_by_model(now: Game, swings: [Swing], depth: Int) -> List<Swing> {
   by_rank[by_rank.keys().sorted()[0]]
 }
 
-test "the swing that it picks is one that the slow model likes best" (now: Game) {
+test "the swing that the computer picks is one that the slow model likes best" (now: Game) {
   if now.is_over() { return }
   swings = allowed_swings(now)
   for depth in [1, 2] {
@@ -92,7 +92,7 @@ test "the swing that it picks is one that the slow model likes best" (now: Game)
 }
 
 // The model takes too long to try every first swing at this depth, so it judges each depth's pick.
-test "four swings ahead, it finds a better swing than any shorter look does" {
+test "four swings ahead, the computer finds a better swing than any shorter look does" {
   set_time_limit(120s)
   now = midgame()
   swings = allowed_swings(now)
@@ -124,7 +124,7 @@ test "skipping a turn uses the same random numbers as choosing" (now: Game, seed
   if not now.is_over() { expect_same_draws(now, :easy, seed) }
 }
 
-test "that holds at every level, and when there's a win to take" {
+test "skipping a turn draws what choosing does at every level, even with a win to take" {
   now = each(midgame(), endgame(spans(:rising, "C2|"), span("C2"), above("A4")))
   expect_same_draws(now, each(Level.all), 1)
 }
