@@ -1,6 +1,7 @@
 // The computer player. It looks a few swings ahead, and compares both sides' remaining routes.
 import random { Rng }
-import ./game { Game, Side, Swing, all_swings, has_won, is_home, sum_once_each }
+import ./game { Game, Side, Swing, all_swings, has_won, is_home }
+import ./repeats { sum_once_each }
 
 // How many swings it looks ahead, and how many of its 48 swings it considers.
 pub table Level | depth: Int | breadth: Size {

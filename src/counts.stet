@@ -1,7 +1,8 @@
 // The counts that players are shown, which allow for what each side may swing on its next turn.
 // Nothing in play goes by them, since that would change every town and old record.
 import ./channels { Berth, Chart }
-import ./game { Game, Side, Swing, all_swings, barge_count, guest_count, is_repeat, sum_once_each }
+import ./game { Game, Side, Swing, all_swings, barge_count, guest_count }
+import ./repeats { is_repeat, sum_once_each }
 import ./streets { Place }
 import ./town { Bridge, Spans }
 

@@ -1,5 +1,6 @@
 // The rules of play: whose turn it is, what a swing does, and how the game ends.
 import ./channels { Berth, Chart }
+import ./repeats { is_repeat, sum_once_each }
 import ./streets { Place }
 import ./town { Bridge, Spans, Spin }
 
@@ -87,22 +88,6 @@ pub fn Game.swings_needed(self, side: Side) -> Int {
       sum_once_each(@barges, berth => chart.swings_to_sea(berth))
     }
   }
-}
-
-pub spec fn is_repeat<T: Exact + Equal>(items: [T], at: Int) -> Bool {
-  require 0 <= at < items.size
-
-  any earlier in 0..at { items[earlier] == items[at] }
-}
-
-// Adds up a measure of the items, leaving out any repeats.
-pub fn sum_once_each<T: Equal>(items: [T], measure: fn(T) -> Int) -> Int {
-  var total = 0
-  for at, item in items {
-    if not items[..at].has(item) { total += measure(item) }
-  }
-
-  total
 }
 
 // The side that would win if the bell rang now.
