@@ -135,7 +135,9 @@ fn chart_row(tolls: RowSwings, below: RowSwings) -> RowSwings {
   onward
 }
 
-// The fewest swings to the sea from above each bridge, if nobody interfered.
+// The plain count from above each bridge: the fewest swings that would clear a way to the sea, if
+// every swing were allowed and the barge waited for them all. Players are shown
+// `counts.shown_for_barge`, which allows for a barge that sails first.
 pub type Chart { swings: [RowSwings; bridge_rows] }
 
 pub fn Chart.new(spans: Spans, guests: [Place]) -> Chart {
@@ -148,7 +150,7 @@ pub fn Chart.new(spans: Spans, guests: [Place]) -> Chart {
     )
   }
 
-  claim every from: Berth { 0 <= result.swings_to_sea(from) <= 3 * from.rows_to_sea() }
+  claim every from: Berth { 0 <= result.plain_count(from) <= 3 * from.rows_to_sea() }
 
   var swings = [[0; bridge_columns]; bridge_rows], onward = [0; bridge_columns]
   for row in reverse 0..bridge_rows {
@@ -175,7 +177,7 @@ spec fn counts_from(swings: [RowSwings; bridge_rows], row: Int) -> RowSwings {
   if 0 <= row < bridge_rows { swings[row] } else { [0; bridge_columns] }
 }
 
-pub fn Chart.swings_to_sea(self, from: Berth) -> Int {
+pub fn Chart.plain_count(self, from: Berth) -> Int {
   if from is :above(bridge) { @swings[bridge.row][bridge.column] } else { 0 }
 }
 
@@ -220,10 +222,10 @@ pub spec fn is_at_rest(spans: Spans, guests: [Place], berth: Berth) -> Bool {
   not is_free_of_feet(spans, guests, bridge, bridge.column)
 }
 
-// At a fork, it's fewer swings first, then the straightest, and then the west.
+// At a fork, it's the lower plain count, then the straightest, and then the west.
 spec fn is_better_exit(chart: Chart, entry: Bridge, exit: Column, other: Column) -> Bool {
   swings_saved =
-    chart.swings_to_sea(berth_past(entry, other)) - chart.swings_to_sea(berth_past(entry, exit))
+    chart.plain_count(berth_past(entry, other)) - chart.plain_count(berth_past(entry, exit))
   detour_saved = (other - entry.column).abs() - (exit - entry.column).abs()
   if swings_saved != 0 { return swings_saved > 0 }
   if detour_saved != 0 { detour_saved > 0 } else { exit < other }
@@ -263,7 +265,7 @@ fn choose_exit(spans: Spans, guests: [Place], entry: Bridge) -> Column? {
 }
 
 fn Chart.exit_rank(self, entry: Bridge, exit: Column) -> (Int, Int) {
-  (@swings_to_sea(berth_below(Bridge { ..entry, column: exit })), (exit - entry.column).abs())
+  (@plain_count(berth_below(Bridge { ..entry, column: exit })), (exit - entry.column).abs())
 }
 
 // Whether a barge gets from one berth to the other by taking the best open exit at every fork.

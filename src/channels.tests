@@ -25,8 +25,8 @@ test "a barge keeps straight on, unless a turn needs fewer swings" {
 }
 
 test "a street counts as one swing, and an open span with a rider as two" {
-  expect Chart(spans(:rising), []).swings_to_sea(above("A1")) == 4
-  expect Chart(spans(:flat), [span("A1")]).swings_to_sea(above("A1")) == 2
+  expect Chart(spans(:rising), []).plain_count(above("A1")) == 4
+  expect Chart(spans(:flat), [span("A1")]).plain_count(above("A1")) == 2
 }
 
 // A slow model, which tries every route. It's written from the rules, and calls nothing in
@@ -84,7 +84,7 @@ test "a span with a rider counts as the swings that it really takes to clear" {
 }
 
 test "the chart has the cheapest of all routes" (model: Waterways, from: Berth) {
-  expect Chart(model.layout, model.guests).swings_to_sea(from) == model.cheapest_route(from)
+  expect Chart(model.layout, model.guests).plain_count(from) == model.cheapest_route(from)
 }
 
 test "a barge sails as far as it can, by the best exit each time" (model: Waterways, from: Berth) {
@@ -96,5 +96,5 @@ test "a barge gets to sea just when its route needs no swings" (
   guests: [Place; 4],
   from: Berth,
 ) {
-  expect (sail(layout, guests, from) is :at_sea) == (Chart(layout, guests).swings_to_sea(from) == 0)
+  expect (sail(layout, guests, from) is :at_sea) == (Chart(layout, guests).plain_count(from) == 0)
 }

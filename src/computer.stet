@@ -42,7 +42,7 @@ fn route_length(now: Game, side: Side) -> Int {
     :barges => row_weight * sum_once_each(now.barges, berth => berth.rows_to_sea())
   }
 
-  swing_weight * now.swings_needed(side) + ground
+  swing_weight * now.plain_total(side) + ground
 }
 
 // How well the game stands for the side whose turn it is. A sooner win is worth more.

@@ -1,5 +1,10 @@
-// The counts that players are shown, which allow for what each side may swing on its next turn.
-// Nothing in play goes by them, since that would change every town and old record.
+// The counts that players are shown. A route has two counts of the swings that it still needs:
+//
+// - The plain count ignores locks, and holds a barge still while its way is cleared. Forks, the
+//   bell and the computer go by it. See `streets.plain_count`, `Chart` and `Game.plain_total`.
+// - The shown count is the fewest swings if nobody interferes, so it allows for what the side may
+//   swing on its next turn, and for a barge that's about to sail. Nothing in play goes by it, since
+//   that would change every town and old record.
 import ./channels { Berth, Chart }
 import ./game { Game, Side, Swing, all_swings, barge_count, guest_count }
 import ./repeats { is_repeat, sum_once_each }
@@ -30,7 +35,7 @@ spec fn is_least(now: Game, side: Side, count: Int, count_after: fn(Spans) -> In
     })
 }
 
-// The fewest swings, given the count that's left after a turn that leaves the bridges so.
+// The fewest swings, given the plain count that's left after a turn that leaves the bridges so.
 fn best_next_turn(now: Game, side: Side, count_after: fn(Spans) -> Int) -> Int {
   claim is_least(now, side, result, count_after)
 
@@ -57,60 +62,60 @@ fn best_next_turn(now: Game, side: Side, count_after: fn(Spans) -> Int) -> Int {
 }
 
 // Only the next turn is tried, since after that no shortest route needs a forbidden swing.
-pub fn for_guest(now: Game, place: Place) -> Int {
+pub fn shown_for_guest(now: Game, place: Place) -> Int {
   claim if now.has_swing_left(:party) {
     is_least(now, :party, result, spans => {
-      streets.swings_to_church(spans, streets.walk(spans, place))
+      streets.plain_count(spans, streets.walk(spans, place))
     })
   } else {
-    result == streets.swings_to_church(now.spans, place)
+    result == streets.plain_count(now.spans, place)
   }
 
-  if not now.has_swing_left(:party) { return streets.swings_to_church(now.spans, place) }
+  if not now.has_swing_left(:party) { return streets.plain_count(now.spans, place) }
   best_next_turn(now, :party, spans => after_walking(spans, place))
 }
 
 fn after_walking(spans: Spans, from: Place) -> Int {
-  streets.swings_to_church(spans, streets.walk(spans, from))
+  streets.plain_count(spans, streets.walk(spans, from))
 }
 
 // A barge that's stopped waits while its way is cleared, but one that isn't sails after any swing.
-pub fn for_barge(now: Game, berth: Berth) -> Int {
+pub fn shown_for_barge(now: Game, berth: Berth) -> Int {
   claim if now.has_swing_left(:barges) and not channels.is_at_rest(now.spans, now.guests, berth) {
     is_least(now, :barges, result, spans => {
-      Chart(spans, now.guests).swings_to_sea(channels.sail(spans, now.guests, berth))
+      Chart(spans, now.guests).plain_count(channels.sail(spans, now.guests, berth))
     })
   } else {
-    result == Chart(now.spans, now.guests).swings_to_sea(berth)
+    result == Chart(now.spans, now.guests).plain_count(berth)
   }
 
   if not now.has_swing_left(:barges) or channels.sail(now.spans, now.guests, berth) == berth {
-    return Chart(now.spans, now.guests).swings_to_sea(berth)
+    return Chart(now.spans, now.guests).plain_count(berth)
   }
 
   best_next_turn(now, :barges, spans => after_sailing(spans, now.guests, berth))
 }
 
 fn after_sailing(spans: Spans, guests: [Place], from: Berth) -> Int {
-  Chart(spans, guests).swings_to_sea(channels.sail(spans, guests, from))
+  Chart(spans, guests).plain_count(channels.sail(spans, guests, from))
 }
 
-// Those who are in one place share one route.
-pub fn total(now: Game, side: Side) -> Int {
+// What the standing prints as "Swings still needed". Those who are in one place share one route.
+pub fn shown_total(now: Game, side: Side) -> Int {
   claim result == match side {
     :party => range_list(0, guest_count).sum(at => {
-      if is_repeat(now.guests, at) { 0 } else { for_guest(now, now.guests[at]) }
+      if is_repeat(now.guests, at) { 0 } else { shown_for_guest(now, now.guests[at]) }
     })
     :barges => range_list(0, barge_count).sum(at => {
-      if is_repeat(now.barges, at) { 0 } else { for_barge(now, now.barges[at]) }
+      if is_repeat(now.barges, at) { 0 } else { shown_for_barge(now, now.barges[at]) }
     })
   }
 
   // The last standing shows the very counts that the bell goes by.
-  claim if now.is_over() { result == now.swings_needed(side) }
+  claim if now.is_over() { result == now.plain_total(side) }
 
   match side {
-    :party => sum_once_each(now.guests, place => for_guest(now, place))
-    :barges => sum_once_each(now.barges, berth => for_barge(now, berth))
+    :party => sum_once_each(now.guests, place => shown_for_guest(now, place))
+    :barges => sum_once_each(now.barges, berth => shown_for_barge(now, berth))
   }
 }

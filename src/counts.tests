@@ -9,7 +9,7 @@ fn beside_a_lane(listed: Str, bride: Place = island(6, 0)) -> Game {
 }
 
 // The plain count, and the one that's shown.
-fn barge_counts(now: Game) -> (Int, Int) { (now.swings_needed(:barges), total(now, :barges)) }
+fn barge_counts(now: Game) -> (Int, Int) { (now.plain_total(:barges), shown_total(now, :barges)) }
 
 test "a barge that's about to sail can't wait for the locked bridge, but a stopped one can" {
   expect barge_counts(dawdle(beside_a_lane("A1|"), 1)) == (1, 1)
@@ -62,8 +62,8 @@ fn can_get_home(now: Game, idle: Column, swings: Int, has_waited: Bool = false) 
   bride = now.place_of(:bride)
   if bride.is_church() { return swings >= 0 }
 
-  // No play beats the count without locks, as streets.tests shows.
-  if swings < streets.swings_to_church(now.spans, bride) { return false }
+  // No play beats the plain count, as streets.tests shows.
+  if swings < streets.plain_count(now.spans, bride) { return false }
 
   later = idle_swing(now, idle)
   if now.turn() is :barges { return can_get_home(later, idle, swings, has_waited) }
@@ -117,8 +117,8 @@ fn harbormaster_swings(now: Game) -> List<Swing> {
 fn can_get_to_sea(layout: Spans, from: Berth, allowed: [Swing], swings: Int) -> Bool {
   if from is :at_sea { return swings >= 0 }
 
-  // No play beats the cheapest way from here, as channels.tests shows.
-  if swings < Chart(layout, []).swings_to_sea(from) { return false }
+  // No play beats the plain count, as channels.tests shows.
+  if swings < Chart(layout, []).plain_count(from) { return false }
 
   // A turn that only passes the time lets it sail, and frees every bridge.
   drifted = channels.sail(layout, [], from)

@@ -58,14 +58,14 @@ fn play_out(start: Game, edit rng: Rng) -> Game {
 }
 
 fn is_narrow_win_for_party(end: Game) -> Bool {
-  end.ending() == :reunited and end.swings_needed(:barges) <= close_margin
+  end.ending() == :reunited and end.plain_total(:barges) <= close_margin
 }
 
 // Most random towns favor the barges. So this deals until the computer, playing itself, just gets
 // the party home first. When such towns are played again, each side wins about half of the games.
 pub fn even_town(edit rng: Rng) -> Game {
   claim any play_out(tried, _) returned end {
-    tried == result and game.is_home(end, :party) and end.swings_needed(:barges) <= 2
+    tried == result and game.is_home(end, :party) and end.plain_total(:barges) <= 2
   }
 
   loop {

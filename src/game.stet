@@ -68,31 +68,31 @@ pub fn Game.turn(self) -> Side {
 
 pub fn Game.round(self) -> Int { @swings_made / 2 + 1 }
 
-// The swings that a side's remaining routes need, whatever is locked. The bell and the computer go
-// by this. Those who are in one place share one route.
-pub fn Game.swings_needed(self, side: Side) -> Int {
+// The sum of a side's plain counts, which the bell and the computer go by. Players are shown
+// `counts.shown_total` instead. Those who are in one place share one route.
+pub fn Game.plain_total(self, side: Side) -> Int {
   claim 0 <= result <= if side is :party { 40 } else { 48 }
   claim result == match side {
     :party => range_list(0, guest_count).sum(at => {
-      if is_repeat(@guests, at) { 0 } else { streets.swings_to_church(@spans, @guests[at]) }
+      if is_repeat(@guests, at) { 0 } else { streets.plain_count(@spans, @guests[at]) }
     })
     :barges => range_list(0, barge_count).sum(at => {
-      if is_repeat(@barges, at) { 0 } else { Chart(@spans, @guests).swings_to_sea(@barges[at]) }
+      if is_repeat(@barges, at) { 0 } else { Chart(@spans, @guests).plain_count(@barges[at]) }
     })
   }
 
   match side {
-    :party => sum_once_each(@guests, place => streets.swings_to_church(@spans, place))
+    :party => sum_once_each(@guests, place => streets.plain_count(@spans, place))
     :barges => {
       chart = Chart(@spans, @guests)
-      sum_once_each(@barges, berth => chart.swings_to_sea(berth))
+      sum_once_each(@barges, berth => chart.plain_count(berth))
     }
   }
 }
 
 // The side that would win if the bell rang now.
 pub fn Game.leader(self) -> Side? {
-  lead = @swings_needed(:barges) - @swings_needed(:party)
+  lead = @plain_total(:barges) - @plain_total(:party)
   if lead > 0 { :party } else if lead < 0 { :barges } else { none }
 }
 
@@ -110,7 +110,7 @@ pub spec fn is_home(end: Game, side: Side) -> Bool {
 
 pub spec fn has_won(end: Game, side: Side) -> Bool {
   has_rung = end.swings_made == 40 and not is_home(end, :party) and not is_home(end, :barges)
-  lead = end.swings_needed(:barges) - end.swings_needed(:party)
+  lead = end.plain_total(:barges) - end.plain_total(:party)
   match side {
     :party => is_home(end, :party) or (has_rung and lead > 0)
     :barges => is_home(end, :barges) or (has_rung and lead < 0)

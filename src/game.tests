@@ -76,12 +76,12 @@ test "a rider who can't step off a street still holds up the barge at the bell" 
   // Two swings get the bride home, and only a third would let the barge through.
   end = dawdle(endgame(spans(:rising, `B4\`), span("B4"), above("B4")), 40)
   expect end.ending() == :bell(:party)
-  expect (end.swings_needed(:party), end.swings_needed(:barges)) == (2, 3)
+  expect (end.plain_total(:party), end.plain_total(:barges)) == (2, 3)
 }
 
 test "those who are in one place share one route" {
   guests = [island(2, 1), island(1, 0), island(2, 1), island(3, 2)]
   now = Game(spans(:rising), guests, [above("A1"), above("A1"), above("C4"), :at_sea])
-  expect now.swings_needed(:party) == 2 + 4
-  expect now.swings_needed(:barges) == 4 + 1
+  expect now.plain_total(:party) == 2 + 4
+  expect now.plain_total(:barges) == 4 + 1
 }

@@ -83,7 +83,7 @@ pub fn turn(before: Game, swing: Swing, after: Game) -> List<Text> {
 }
 
 fn totals(now: Game) -> Text {
-  "party {counts.total(now, :party)}, barges {counts.total(now, :barges)}"
+  "party {counts.shown_total(now, :party)}, barges {counts.shown_total(now, :barges)}"
 }
 
 pub fn standing(now: Game) -> Text { "Swings still needed: {totals(now)}." }
@@ -108,7 +108,7 @@ pub fn routes(now: Game) -> List<Text> {
   party = Guest.all.group_by(guest => now.place_of(guest)).map((place, guests) => {
     if place.is_church() { return "{names(guests)}: in the church" }
     aboard = if place is :span(bridge) { " on {bridge.name()}" } else { "" }
-    "{names(guests)}{aboard}: {need(counts.for_guest(now, place))}"
+    "{names(guests)}{aboard}: {need(counts.shown_for_guest(now, place))}"
   })
 
   west_to_east = now.barges.sorted_by(berth => if berth is :above(bridge) {
@@ -121,7 +121,7 @@ pub fn routes(now: Game) -> List<Text> {
     group = barges.size.with_noun("barge", "barges")
     match berth {
       :at_sea => "{group}: at sea"
-      :above(bridge) => "{group} above {bridge.name()}: {need(counts.for_barge(now, berth))}"
+      :above(bridge) => "{group} above {bridge.name()}: {need(counts.shown_for_barge(now, berth))}"
     }
   })
 

@@ -50,8 +50,9 @@ fn is_leaving_island(spans: Spans, from: Place) -> Bool {
     and Corner.all.any(corner => step_by(from, corner) is some(step) and step.is_ready(spans))
 }
 
-// The fewest swings that would get a guest to the church, if nobody interfered.
-pub fn swings_to_church(spans: Spans, from: Place) -> Int {
+// A guest's plain count: the fewest swings that would get them to the church, if every swing were
+// allowed. Players are shown `counts.shown_for_guest`, which allows for the ones that aren't.
+pub fn plain_count(spans: Spans, from: Place) -> Int {
   claim 0 <= result <= 10
 
   swings_onward(spans, from, none, is_start: true)
@@ -133,9 +134,9 @@ pub spec fn is_way_on(spans: Spans, from: Place, to: Place) -> Bool {
   is_dry_step(spans, from, to) and squared_distance_to_church(to) < squared_distance_to_church(from)
 }
 
-// At a fork, it's fewer swings first, then south before north, and then east before west.
+// At a fork, it's the lower plain count, then south before north, and then east before west.
 spec fn is_better_way(spans: Spans, way: Place, other: Place) -> Bool {
-  swings_saved = swings_to_church(spans, other) - swings_to_church(spans, way)
+  swings_saved = plain_count(spans, other) - plain_count(spans, way)
   (x, y) = map_position(way)
   (other_x, other_y) = map_position(other)
   if swings_saved != 0 {
@@ -147,8 +148,8 @@ spec fn is_better_way(spans: Spans, way: Place, other: Place) -> Bool {
   }
 }
 
-// Where a guest is after one step. At a fork they go the way that needs fewer swings, and with no
-// way nearer to the church they wait.
+// Where a guest is after one step. At a fork they go the way with the lower plain count, and with
+// no way nearer to the church they wait.
 pub fn walk(spans: Spans, from: Place) -> Place {
   claim result == from or is_dry_step(spans, from, result)
   claim result == from or result.remoteness() < from.remoteness()
@@ -167,9 +168,7 @@ pub fn walk(spans: Spans, from: Place) -> Place {
   for corner in Corner.all {
     step = step_by(from, corner) else continue
     if not step.is_ready(spans) { continue }
-    if best == from or swings_to_church(spans, step.to) < swings_to_church(spans, best) {
-      best = step.to
-    }
+    if best == from or plain_count(spans, step.to) < plain_count(spans, best) { best = step.to }
   }
 
   best

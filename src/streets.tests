@@ -34,21 +34,21 @@ test "at a level fork, a guest goes south before north, and east before west" {
     (island(3, 4), `C4\ D4/`, "D4", "C4"),
   )
   fork = spans(:upright, streets)
-  expect swings_to_church(fork, span(taken)) == swings_to_church(fork, span(other))
+  expect plain_count(fork, span(taken)) == plain_count(fork, span(other))
   expect walk(fork, from) == span(taken)
   expect walk(spans(:upright, "{streets} {taken}|"), from) == span(other)
 }
 
 test "from next door to the church, the only way is a ride" {
-  expect swings_to_church(spans(:rising), island(2, 2)) == 2
-  expect swings_to_church(spans(:flat), island(2, 2)) == 3
+  expect plain_count(spans(:rising), island(2, 2)) == 2
+  expect plain_count(spans(:flat), island(2, 2)) == 3
 }
 
 test "a route allows for a guest who would walk off between two swings" {
   // Two swings of F3 would make a clear run, but after the first, the guest takes F4 if they can.
   expect walk(spans(:rising, `E2\ F3|`), island(6, 3)) == span("F4")
-  expect swings_to_church(spans(:rising, `E2\ F4|`), island(6, 3)) == 2
-  expect swings_to_church(spans(:rising, `E2\`), island(6, 3)) == 3
+  expect plain_count(spans(:rising, `E2\ F4|`), island(6, 3)) == 2
+  expect plain_count(spans(:rising, `E2\`), island(6, 3)) == 3
 }
 
 test "nobody leaves the church" (layout: Spans) { expect walk(layout, :island(church)).is_church() }
@@ -56,7 +56,7 @@ test "nobody leaves the church" (layout: Spans) { expect walk(layout, :island(ch
 test "a guest arrives unaided just when their route needs no swings" (layout: Spans, start: Place) {
   var place = start
   for _ in 0..20 { place = walk(layout, place) }
-  expect place.is_church() == (swings_to_church(layout, start) == 0)
+  expect place.is_church() == (plain_count(layout, start) == 0)
 }
 
 // A slow model, which really swings the bridges, and tries every order of swings and steps.
@@ -92,7 +92,7 @@ fn can_arrive(layout: Spans, from: Place, swings: Int) -> Bool {
 }
 
 test "a route's swings are enough, and no fewer will do" (layout: Spans, from: Place) {
-  swings = swings_to_church(layout, from)
+  swings = plain_count(layout, from)
   expect can_arrive(layout, from, swings)
 
   is_leaving = from is :island(_) and walk(layout, from) != from
@@ -100,14 +100,13 @@ test "a route's swings are enough, and no fewer will do" (layout: Spans, from: P
   expect too_few < 0 or not can_arrive(layout, from, too_few)
 }
 
-// The count after a turn that left the bridges like this, once the guest has taken their step.
-fn count_after_turn(layout: Spans, from: Place) -> Int {
-  swings_to_church(layout, walk(layout, from))
-}
+// The plain count after a turn that left the bridges like this, once the guest has taken their
+// step.
+fn count_after_turn(layout: Spans, from: Place) -> Int { plain_count(layout, walk(layout, from)) }
 
 // If this holds everywhere, then turn by turn, the count is enough and no fewer will do.
 fn expect_count_is_playable(layout: Spans, from: Place) {
-  count = swings_to_church(layout, from)
+  count = plain_count(layout, from)
   after_walking = count_after_turn(layout, from)
   after_swings = town.bridges.flat_map(bridge => town.Spin.all.map(spin => {
     var swung = layout
@@ -130,7 +129,7 @@ const places: Set<Place> = Set.of(town.bridges.flat_map(bridge => {
   Corner.all.map(corner => Place.island(bridge.island_at(corner))) + [Place.span(bridge)]
 }))
 
-test "a route's count can be played out, a swing and a step each turn" {
+test "a plain count can be played out, a swing and a step each turn" {
   var rng = random.new(each(0..200))
   layout = random_spans(edit rng)
   for from in places { expect_count_is_playable(layout, from) }
