@@ -1,10 +1,8 @@
 // Reads a line that the player typed.
 import ./computer { Level }
 import ./game { Game, Swing }
-import ./record { Humans }
+import ./settings { Change, Humans }
 import ./town { Bridge, Heading, Spin }
-
-pub type Change = play(Humans) | level(Level)
 
 pub type Command =
   | swing(Swing)

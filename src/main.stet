@@ -6,9 +6,10 @@ import random
 import ./computer { Level }
 import ./deal
 import ./history { History }
-import ./record { Humans, Record }
+import ./record { Record }
 import ./saving { Saver }
 import ./session
+import ./settings { Humans }
 
 const random_towns = 100_000  // few enough that a number is easy to type again
 

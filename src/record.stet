@@ -1,21 +1,13 @@
 // A game's record: its settings, opening, swings and comments, and the text that they're kept as.
 import ./channels { Berth }
-import ./command { Change }
+import ./command
 import ./computer { Level }
-import ./game { Game, Side, barge_count, guest_count }
+import ./game { Game, barge_count, guest_count }
 import ./history { History }
 import ./report
+import ./settings { Change, Humans }
 import ./streets { Place }
 import ./town { Bridge, Heading, Island, IslandColumn, IslandRow, Spans }
-
-// The sides that people play. The computer plays the rest.
-pub type Humans = party | barges | both | neither
-
-pub table is_human(humans: Humans, side: Side) -> Bool {
-  :party or :both  | :party  => true
-  :barges or :both | :barges => true
-  _                | _       => false
-}
 
 // Comment lines, each with its line feed, by how many of the record's own lines come before them.
 // They're bytes, since a comment needn't be UTF-8.

@@ -1,9 +1,9 @@
 // Puts a game into words: what a turn did, how the routes stand, and how it ended.
 import ./channels { Berth }
-import ./command { Change }
 import ./counts
 import ./game { Ending, Game, Guest, Side, Swing }
 import ./history { History }
+import ./settings { Change }
 import ./town { Bridge, Corner, Island }
 
 pub table player(side: Side) -> Str {

@@ -2,14 +2,15 @@
 import io
 import random { Rng }
 import system
-import ./command { Change }
+import ./command
 import ./computer { Level }
 import ./game { Game, Swing, rounds_to_bell }
 import ./history { History }
 import ./picture
-import ./record { Humans, Record, is_human }
+import ./record { Record }
 import ./report
 import ./saving { Saver }
+import ./settings { Change, Humans, is_human }
 
 const help: Str = embed "help.txt"
 

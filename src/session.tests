@@ -2,7 +2,6 @@
 import system { FakeStdin, FakeStdout }
 import ./fixtures { above, before_midgame, dawdle, endgame, island, midgame, span, spans }
 import ./history { History }
-import ./record { Humans }
 
 fn transcript(
   start: Game,
