@@ -1,8 +1,8 @@
 // Reads a line that the player typed.
 import ./computer { Level }
 import ./game { Game, Swing }
+import ./notation { BadSwing }
 import ./settings { Change, Humans }
-import ./town { Bridge, Heading, Spin }
 
 pub type Command =
   | swing(Swing)
@@ -16,52 +16,22 @@ pub type Command =
   | help
   | quit
 
-pub type Mistake =
-  | unknown
-  | locked(Bridge)
-  | taking_back(Bridge)
-  | wrong_way(Bridge, lies_at: Heading)
-  | unknown_sides
-  | unknown_level
+pub type Mistake = unknown | bad_swing(BadSwing) | unknown_sides | unknown_level
 
 pub fn Mistake.advice(self, now: Game) -> Text {
   match self {
     :unknown => "Type a bridge from A1 to F4 and a way to swing it, such as C2 left, or help."
-    :locked(bridge) => "{bridge.name()} was just swung, and is locked for this turn."
-    :taking_back(bridge) => "You can't take back your last swing, but {bridge.name()} can swing on."
-    :wrong_way(bridge, heading) => {
-      spins = Spin.all.filter(spin => now.allows(Swing { bridge, spin }))
-      ways = spins.map(spin => "{spin.name} to {heading.turned(spin).glyph}")
-      "{bridge.name()} lies {heading.glyph} now. It can swing {ways.join(" or ")}"
-    }
+    :bad_swing(bad) => bad.advice(now)
     :unknown_sides => "Type play and then party, barges, both or neither."
     :unknown_level => "Type level and then easy, normal or hard."
   }
 }
 
-// A way is a spin, or the shape that the span should end up in.
-fn parse_way(way: Str, heading: Heading) -> Spin? {
-  match way {
-    "l" | "left" => :left
-    "r" | "right" => :right
-    else => Spin.all.first_where(spin => heading.turned(spin).glyph == way)
-  }
-}
-
-// Reads "c2 left" or "c2/", in lower case.
-pub fn parse_swing(text: Str, now: Game) -> Swing {
+fn parse_swing(text: Str, now: Game) -> Swing {
   claim if succeeds { now.is_over() or now.allows(result) }
 
-  name = text.first_bytes(2)
-  bridge = town.bridge_named(name) else fail Mistake.unknown
-  if now.is_locked(bridge) { fail Mistake.locked(bridge) }
-
-  heading = now.spans.heading(bridge)
-  spin =
-    parse_way(text.trim_prefix(name).trim(), heading) else fail Mistake.wrong_way(bridge, heading)
-  swing = Swing { bridge, spin }
-  if now.is_taking_back(swing) { fail Mistake.taking_back(bridge) }
-  swing
+  swing = notation.parse(text, now) catch bad { fail Mistake.bad_swing(bad) }
+  swing else fail Mistake.unknown
 }
 
 // What follows this verb, in lower case, or none if the line doesn't begin with that word.

@@ -1,5 +1,4 @@
 import ./fixtures { above, bridge, endgame, island, left, right, spans }
-import ./report
 
 // Every bridge lies /, but for D3, which was just swung.
 fn position() -> Game {
@@ -51,21 +50,22 @@ test "level with anything else after it, or nothing, has its own advice" {
 }
 
 test "the bridge just swung is refused, whichever way" {
-  expect parse(each("d3 left", "d3 right", "d3 /", "try d3 r"), position()) fails :locked(_)
+  expect parse(each("d3 left", "d3 right", "d3 /", "try d3 r"), position()) fails :bad_swing(
+    :locked(_)
+  )
 }
 
 test "a shape that one swing can't reach is refused, with the ones that it can" {
-  expect parse(each("c2", "c2 /", `c2 \`, "c22 l", "c2 l r"), position()) fails :wrong_way(
-    _, :rising,
-  )
-  expect Mistake.wrong_way(bridge("C2"), :rising).advice(position())
+  typed = each("c2", "c2 /", `c2 \`, "c22 l", "c2 l r")
+  expect parse(typed, position()) fails :bad_swing(:wrong_way(_, :rising))
+  expect BadSwing.wrong_way(bridge("C2"), :rising).advice(position())
     == "C2 lies / now. It can swing left to | or right to -"
 }
 
 test "taking back your own swing is refused, and isn't suggested" {
   now = position().after(left("F4"))
-  expect parse(each("d3 right", "d3 /", "try d3 r"), now) fails :taking_back(_)
-  expect Mistake.wrong_way(bridge("D3"), :upright).advice(now)
+  expect parse(each("d3 right", "d3 /", "try d3 r"), now) fails :bad_swing(:taking_back(_))
+  expect BadSwing.wrong_way(bridge("D3"), :upright).advice(now)
     == `D3 lies | now. It can swing left to \`
 }
 
@@ -80,6 +80,6 @@ test "a line that names no command and no bridge is unknown" {
 test "a swing that the program suggests can be typed back" (swing: Swing) {
   now = position()
   if now.allows(swing) {
-    expect parse(report.notation(now, swing), now) == :swing(swing)
+    expect parse(notation.write(now, swing), now) == :swing(swing)
   }
 }

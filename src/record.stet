@@ -1,10 +1,9 @@
 // A game's record: its settings, opening, swings and comments, and the text that they're kept as.
 import ./channels { Berth }
-import ./command
 import ./computer { Level }
 import ./game { Game, barge_count, guest_count }
 import ./history { History }
-import ./report
+import ./notation
 import ./settings { Change, Humans }
 import ./streets { Place }
 import ./town { Bridge, Heading, Island, IslandColumn, IslandRow, Spans }
@@ -60,7 +59,7 @@ pub fn Record.contents(self) -> List<u8> {
     "barges {opening.barges.map(berth => berth_name(berth)).join(" ")}",
   ]
 
-  for at, swing in @played.swings { lines.push(report.notation(@played.positions[at], swing)) }
+  for at, swing in @played.swings { lines.push(notation.write(@played.positions[at], swing)) }
 
   var contents = List<u8>()
   for at in 0..=lines.size {
@@ -184,12 +183,8 @@ pub fn parse(contents: [u8]) -> Record {
   while lines.next() is some(line) {
     now = played.now()
     if now.is_over() { fail lines.refusal("The game is already over.") }
-    swing = command.parse_swing(line, now) catch mistake {
-      if mistake is :unknown { fail lines.refusal("Expected a swing, such as C2 left.") }
-      fail lines.refusal(mistake.advice(now))
-    }
-
-    played.add(swing)
+    swing = notation.parse(line, now) catch bad { fail lines.refusal(bad.advice(now)) }
+    played.add(swing else fail lines.refusal("Expected a swing, such as C2 left."))
   }
 
   Record { town: number, humans, level, played, comments: lines.comments }

@@ -3,6 +3,7 @@ import ./channels { Berth }
 import ./counts
 import ./game { Ending, Game, Guest, Side, Swing }
 import ./history { History }
+import ./notation
 import ./settings { Change }
 import ./town { Bridge, Corner, Island }
 
@@ -20,11 +21,6 @@ fn names(guests: [Guest]) -> Text {
   var titles = guests.map(guest => guest.title)
   last = titles.pop() else panic("a group has at least one guest")
   if titles.is_empty() { last } else { "{titles.join(", ")} and {last}" }
-}
-
-// A swing as a player would type it.
-pub fn notation(now: Game, swing: Swing) -> Text {
-  "{swing.bridge.name()} {now.spans.heading(swing.bridge).turned(swing.spin).glyph}"
 }
 
 fn landing(bridge: Bridge, island: Island) -> Text {
@@ -94,7 +90,7 @@ pub fn swings_so_far(played: History) -> List<Text> {
 
   List.filled_by(played.swings.size, at => {
     (before, after) = (played.positions[at], played.positions[at + 1])
-    swing = notation(before, played.swings[at])
+    swing = notation.write(before, played.swings[at])
     "Round {before.round()}, {player(before.turn())}: {swing} ({totals(after)})"
   })
 }

@@ -6,6 +6,7 @@ import ./command
 import ./computer { Level }
 import ./game { Game, Swing, rounds_to_bell }
 import ./history { History }
+import ./notation
 import ./picture
 import ./record { Record }
 import ./report
@@ -48,7 +49,7 @@ fn hint(now: Game) {
 
   var rng = random.new(0)
   swing = computer.choose(now, :hard, edit rng)
-  Console.print("The old bridge keeper would swing {report.notation(now, swing)}")
+  Console.print("The old bridge keeper would swing {notation.write(now, swing)}")
 }
 
 // The player may save wherever they could with any other program.

@@ -107,7 +107,7 @@ test "trying a winning swing gives the verdict, but doesn't end the game" {
 test "whatever try promises is what the swing then does" (start: Game, swing: Swing) {
   if not start.allows(swing) { return }
 
-  typed = report.notation(start, swing)
+  typed = notation.write(start, swing)
   promised = answer(start, "try {typed}")[1..].map(line => "{line.trim()}")
   happened = answer(start, typed).filter(line => not (line.is_empty() or line.starts_with(" ")))
   expect promised == happened
