@@ -34,33 +34,44 @@ fn parse_swing(text: Str, now: Game) -> Swing {
   swing else fail Mistake.unknown
 }
 
-// What follows this verb, in lower case, or none if the line doesn't begin with that word.
-fn words_after(verb: Str, line: [u8]) -> Text? {
-  if not (try line.words().first()).equals_no_case_ascii(verb) { return none }
-  line.trim()[verb.size..].trim().utf8_lossy().lower_ascii()
+// The words that have something after them. Any blank may follow play or level, and they have their
+// own advice if nothing does. Save and try need a space, so with a tab they're unknown commands.
+table Verb | word: Str | needs_space: Bool {
+  play     | "play"    | false
+  level    | "level"   | false
+  save     | "save"    | true
+  preview  | "try"     | true
 }
+
+// The verb that a line begins with, in any case, and the rest of the line, trimmed.
+fn split_verb(line: [u8]) -> (Verb, [u8])? {
+  word = try line.words().first()
+  verb = try Verb.all.first_where(each => word.equals_no_case_ascii(each.word))
+  rest = line.trim()[word.size..]
+  if verb.needs_space and not rest.starts_with(" ") { return none }
+  (verb, rest.trim())
+}
+
+// A setting that isn't UTF-8 gets the same advice as any other that's unknown.
+fn setting_name(typed: [u8]) -> Text { typed.utf8_lossy().lower_ascii() }
+
+fn as_text(typed: [u8]) -> Str { typed.utf8() else fail Mistake.unknown }
 
 pub fn parse(line: [u8], now: Game) -> Command {
   claim if succeeds and result is :swing(swing) | :preview(swing) {
     now.is_over() or now.allows(swing)
   }
 
-  if words_after("play", line) is some(name) {
-    return :change(:play(Humans.from_name(name) else fail Mistake.unknown_sides))
+  if split_verb(line) is some((verb, rest)) {
+    return match verb {
+      :play => :change(:play(Humans.from_name(setting_name(rest)) else fail Mistake.unknown_sides))
+      :level => :change(:level(Level.from_name(setting_name(rest)) else fail Mistake.unknown_level))
+      :save => :save(as_text(rest))
+      :preview => :preview(parse_swing(as_text(rest).lower_ascii(), now))
+    }
   }
 
-  if words_after("level", line) is some(name) {
-    return :change(:level(Level.from_name(name) else fail Mistake.unknown_level))
-  }
-
-  typed = (line.utf8() else fail Mistake.unknown).trim()
-  if typed.cut(' ') is (verb, some(name)) and verb.equals_no_case_ascii("save") {
-    return :save(name.trim())
-  }
-
-  text = typed.lower_ascii()
-  if text.strip_prefix("try ") is some(rest) { return :preview(parse_swing(rest.trim(), now)) }
-
+  text = as_text(line).trim().lower_ascii()
   match text {
     "hint" => :hint
     "routes" => :routes

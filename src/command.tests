@@ -22,6 +22,16 @@ test "a file's name keeps its capitals and inner spaces" {
   expect parse(each("save", "save  ", "saved a"), position()) fails :unknown
 }
 
+test "save and try need a space straight after them, and then text" {
+  expect parse("save \tgame", position()) == :save("game")
+  expect parse("TRY \tA1 -", position()) == :preview(right("A1"))
+  expect parse(
+    each("save\tgame", "save\t game", "try\ta1 -", "try\t a1 -"),
+    position(),
+  ) fails :unknown
+  expect parse(concat([each("save game", "try a1 -"), [0xff]]), position()) fails :unknown
+}
+
 test "sides are named in any case, with any spaces" {
   humans = each(Humans.all)
   typed = each("play {humans.name}", " Play  {humans.name.upper_ascii()} ", "PLAY\t{humans.name}")
