@@ -4,7 +4,7 @@ import random { Rng }
 import system
 import ./command
 import ./computer { Level }
-import ./game { Game, Swing, rounds_to_bell }
+import ./game { Game, Side, Swing, rounds_to_bell }
 import ./history { History }
 import ./notation
 import ./picture
@@ -61,6 +61,11 @@ fn save(kept: Record, name: Str, edit saver: Saver) {
   Console.print("Saving to {name}.")
 }
 
+// Play goes on even if the file in use can't be saved.
+fn keep_saved(kept: Record, edit saver: Saver) {
+  saver.keep_current(kept.contents()) catch refusal { Console.print(refusal.message()) }
+}
+
 // Whatever alters the record.
 type Action = swing(Swing) | change(Change)
 
@@ -93,6 +98,54 @@ fn ask(kept: Record, edit input: io.Reader, edit saver: Saver) -> Action? {
       :quit => return none
     }
   }
+}
+
+// What the person or the computer does next on this turn. Returns none if the person leaves.
+fn next_action(kept: Record, edit rng: Rng, edit input: io.Reader, edit saver: Saver) -> Action? {
+  require not kept.played.now().is_over()
+  claim if succeeds and result is some(:swing(swing)) { kept.played.now().allows(swing) }
+
+  now = kept.played.now()
+  if is_human(kept.humans, now.turn()) { return ask(kept, edit input, edit saver) }
+  :swing(computer.choose(now, kept.level, edit rng))
+}
+
+fn make_swing(edit kept: Record, swing: Swing, edit saver: Saver) {
+  proved require kept.played.now().allows(swing)
+
+  before = kept.played.now()
+  kept.played.add(swing)
+  print_lines(report.turn(before, swing, kept.played.now()))
+  keep_saved(kept, edit saver)
+}
+
+fn change_setting(edit kept: Record, change: Change, edit saver: Saver) {
+  kept.apply(change)
+  Console.print(report.confirmation(change))
+  keep_saved(kept, edit saver)
+}
+
+// A person sees the map before each of their turns. If nobody is playing, it's drawn once a round.
+fn is_map_due(humans: Humans, turn: Side) -> Bool {
+  if humans is :neither { turn is :party } else { is_human(humans, turn) }
+}
+
+// Draws the map if it's due. A change of setting begins no turn, so that never draws it again.
+fn begin_turn(kept: Record) {
+  now = kept.played.now()
+  if not now.is_over() and is_map_due(kept.humans, now.turn()) { show(now) }
+}
+
+fn introduce(start: Record, is_loaded: Bool) {
+  for line in legend { Console.print(line) }
+  if is_loaded { show_history(start) }
+}
+
+// Gives the last map and the verdict, unless the player left before the end.
+fn conclude(end: Game) {
+  ending = end.ending() else return Console.print("The wedding is postponed. Goodbye!")
+  show(end)
+  Console.print(report.verdict(ending))
 }
 
 // The generator as it would be if the game so far had been played with these settings.
@@ -153,47 +206,27 @@ pub fn play(start: Record, opening_rng: Rng, edit saver: Saver, is_loaded: Bool 
     }
   }
 
-  for line in legend { Console.print(line) }
-  if is_loaded { show_history(start) }
+  introduce(start, is_loaded)
+  begin_turn(start)
 
-  var kept = start, rng = catch_up(start, opening_rng), input = io.stdin(), is_new_turn = true
+  var kept = start, rng = catch_up(start, opening_rng), input = io.stdin()
   while not kept.played.now().is_over() {
     invariant is_in_force(start, kept.humans, kept.level) and has_made_latest_change()
 
-    now = kept.played.now()
-    is_asked = is_human(kept.humans, now.turn())
-    is_watched = kept.humans is :neither and now.turn() is :party
-    if is_new_turn and (is_asked or is_watched) { show(now) }
-
-    action: Action = if is_asked {
-      ask(kept, edit input, edit saver) else break
-    } else {
-      :swing(computer.choose(now, kept.level, edit rng))
-    }
-
+    action = next_action(kept, edit rng, edit input, edit saver) else break
     match action {
       :swing(swing) => {
-        kept.played.add(swing)
-        print_lines(report.turn(now, swing, kept.played.now()))
+        make_swing(edit kept, swing, edit saver)
+        begin_turn(kept)
       }
       :change(change) => {
-        kept.apply(change)
-        Console.print(report.confirmation(change))
+        change_setting(edit kept, change, edit saver)
 
         // A record only has the latest sides, so this has to go on as it would once loaded.
         rng = catch_up(kept, opening_rng)
       }
     }
-
-    is_new_turn = action is :swing(_)
-    saver.keep_current(kept.contents()) catch refusal { Console.print(refusal.message()) }
   }
 
-  end = kept.played.now()
-  if end.ending() is some(ending) {
-    show(end)
-    Console.print(report.verdict(ending))
-  } else {
-    Console.print("The wedding is postponed. Goodbye!")
-  }
+  conclude(kept.played.now())
 }
