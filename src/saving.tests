@@ -1,6 +1,7 @@
 // Saving on a fake disk, case by case. saving_model.tests tries random steps against a slow model.
 import file_details
 import system { FakeDisk }
+import ./own_files { max_open_files }
 
 with Fs, Disk, FileInfo, FileControl = FakeDisk.new()
 
