@@ -23,7 +23,8 @@
 - A guest only takes a step that's nearer the church as the crow flies. So a rider stays aboard a street whose ends are both further away.
 - A barge passes an open bridge in any direction but upstream, whether it lies `|` or `-`.
 - If the plain counts at a fork are level, a guest goes south before north, and then east before west. A barge takes the straightest way, and then the western one.
-- Easy looks one swing ahead, at 12 swings picked at random. A hint is a swing that hard rates best, whatever the computer's level, though hard may pick an equal one.
+- Easy looks one swing ahead, at 12 swings picked at random. Every level would rather win sooner, and lose later.
+- A hint is a swing that hard rates best, whatever the computer's level, though hard may pick an equal one.
 
 ### The counts
 - Any number of guests can share a place, and so can barges, and they then share one route. A swing that two routes need counts for each, so a side's total can be more than the swings that would bring all of it home.
@@ -32,7 +33,7 @@
 
 ### The prompt
 - A tab may follow `play` or `level`, but only a space may follow `save` or `try`. `save` with no name is an unknown command.
-- A refused line, `try`, `routes`, `hint`, `map`, `help`, `history` and `save` cost no turn, and don't change the computer's play.
+- A refused line costs no turn. Neither it nor `try`, `routes`, `hint`, `map`, `help`, `history` or `save` changes the computer's play.
 - `quit` or the end of input leaves the game with no winner, and exits with 0.
 - After `play` or `level`, or `--play` or `--level` with `--load`, the game goes on as if it had had those settings from the start. A record doesn't say when they changed, so rule 6 needs this.
 - The level can be set while people play both sides, and holds once the computer is given one.

@@ -4,6 +4,23 @@ import ../computer { Level }
 import ../main { drawn_game, opening, output_of, story, with_game }
 
 const help_text: Str = embed "../help.txt"
+const readme: Str = embed "../../README.md"
+
+test "the example in README.md runs as shown" with scenarios {
+  with_game(() => {
+    (_, some(rest)) = readme.cut_text("$ tmp/main ") else panic("README.md has no example")
+    lines = rest.cut_text("```").0.lines()
+
+    // The line after each prompt is the player's.
+    var typed = "", printed = ""
+    for at in 1..lines.size {
+      line = "{lines[at]}\n"
+      if lines[at - 1].starts_with("Round") { typed += line } else { printed += line }
+    }
+
+    expect output_of(lines[0], typed) == printed
+  })
+}
 
 test "two people take turns, and neither may undo the other's swing" with scenarios {
   with_game(() => {
